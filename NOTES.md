@@ -1,0 +1,24 @@
+# Notes
+
+## Open questions about the spec
+
+- **Does a blank field hide what's under it?** Taken as no. Each field is decided only among the
+  rows that give it, so a blank site falls back on a shorter prefix of the same list, and then on
+  the lower lists. A list therefore can't take an assignment away.
+- **Has an address "moved" if only its region changed?** Taken as yes. A comparison lists every
+  change of assignment, and shows both fields, before and after.
+- **Is ::ffff:192.0.2.1 the same address as 192.0.2.1?** Taken as yes, since that's how a dual-stack
+  server sees an IPv4 visitor. So no IPv6 prefix covers it, not even ::/0, and a comparison counts
+  it once, as IPv4.
+
+## Rules that must always hold
+
+1. Each field of an address comes from the highest-priority list that gives it one, and within that
+   list from the longest matching prefix. An address that no list covers gets nothing.
+2. Merging never changes anybody's answer: neighbors merge only when their records are identical.
+3. A comparison lists every changed address exactly once, with its true old and new records, and
+   lists no other address.
+4. The file that we ship gives the answers that were compiled, with each record stored once and the
+   narrowest pointers that fit.
+5. A damaged file is refused. It never crashes the command or gives an answer.
+6. A build that fails or is interrupted never damages the last edition, or one of the lists.
