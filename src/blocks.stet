@@ -1,0 +1,105 @@
+// Addresses as strings of bits, and blocks of addresses that share their leading bits.
+import addr
+
+pub type Length = Int where 0 <= it <= 128
+pub type Position = Int where 0 <= it < 128
+
+pub table Family | bits: Length | title: Str {
+  ipv4           | 32           | "IPv4"
+  ipv6           | 128          | "IPv6"
+}
+
+// The first bit is the top one of `high` in both families, so an IPv4 address uses only half of it.
+pub data Address { family: Family, high: u64 = 0, low: u64 = 0 }
+
+// The addresses whose first `length` bits are the same as those of `start`.
+pub data Block { start: Address, length: Length } where length <= start.family.bits
+
+pub type BadPrefix = malformed | host_bits(meant: Block)
+
+// ::ffff:0:0/96, whose addresses are another way to write the IPv4 ones.
+const mapped_length = 96
+
+// Reads an IPv4 or IPv6 address. One such as ::ffff:192.0.2.1 is read as IPv4.
+pub fn parse_address(text: [u8]) -> Address? { from_std((try addr.parse(text)).unmapped()) }
+
+// Reads a prefix such as 10.0.0.0/8, or a single address. One such as ::ffff:10.0.0.0/104 is read
+// as IPv4.
+pub fn parse_block(text: Str) -> Block {
+  if addr.parse_net(text) is some(net) { return from_std_net(net) }
+  meant = addr.parse_net_masked(text) else fail BadPrefix.malformed
+  fail BadPrefix.host_bits(from_std_net(meant))
+}
+
+fn from_std(address: addr.Addr) -> Address {
+  match address {
+    :v4(bits) => Address { family: :ipv4, high: u64(bits) << 32 }
+    :v6(high, low) => Address { family: :ipv6, high, low }
+  }
+}
+
+fn from_std_net(net: addr.Net) -> Block {
+  first = net.first.unmapped()
+  length = if first == net.first { net.prefix_length } else { net.prefix_length - mapped_length }
+  Block { start: from_std(first), length }
+}
+
+pub Address is Shown {
+  fn text(self) -> Text {
+    match @family {
+      :ipv4 => "{addr.Addr.v4(u32(@high >> 32))}"
+      :ipv6 => "{addr.Addr.v6(@high, @low)}"
+    }
+  }
+}
+
+pub Block is Shown {
+  fn text(self) -> Text { "{@start}/{@length}" }
+}
+
+pub fn Address.bit(self, position: Position) -> Bool {
+  word = if position < 64 { @high >> (63 - position) } else { @low >> (127 - position) }
+  word & 1 == 1
+}
+
+fn Address.with_bit(self, position: Position, bit: Bool) -> Address {
+  claim result.family == @family
+  claim every other in 0..128 {
+    result.bit(other) == if other == position { bit } else { @bit(other) }
+  } by bits
+
+  if position < 64 {
+    Address { ..self, high: with_word_bit(@high, 63 - position, bit) }
+  } else {
+    Address { ..self, low: with_word_bit(@low, 127 - position, bit) }
+  }
+}
+
+fn with_word_bit(word: u64, shift: Int, bit: Bool) -> u64 {
+  require 0 <= shift < 64
+
+  mask = u64(1) << shift
+  if bit { word | mask } else { word & ~mask }
+}
+
+pub fn Family.whole_block(self) -> Block {
+  claim every address: Address { result.contains(address) == (address.family == self) }
+
+  Block { start: Address { family: self }, length: 0 }
+}
+
+pub spec fn Block.contains(self, address: Address) -> Bool {
+  address.family == @start.family
+    and every position in 0..@length { address.bit(position) == @start.bit(position) }
+}
+
+// Returns the half of the block whose next bit is `bit`.
+pub fn Block.half(self, bit: Bool) -> Block {
+  require @length < @start.family.bits
+  claim result.length == @length + 1 and result.start.family == @start.family
+  claim every address: Address {
+    result.contains(address) == (@contains(address) and address.bit(@length) == bit)
+  }
+
+  Block { start: @start.with_bit(@length, bit), length: @length + 1 }
+}
