@@ -1,0 +1,28 @@
+import ./blocks
+
+// 0.0.0.0/1 has no assignment, 128.0.0.0/2 goes to fra, and the rest of both families go to ams.
+fn sample() -> PrefixMap {
+  PrefixMap {
+    records: [Record {}, Record { site: "fra", region: "eu" }, Record { site: "ams" }],
+    nodes: [Node { zero: :record(1), one: :record(2) }, Node { zero: :record(0), one: :node(0) }],
+    ipv4: :node(1),
+    ipv6: :record(2),
+  }
+}
+
+fn record_of(text: Str) -> Record {
+  sample().lookup(blocks.parse_address(text) else panic("the test's address is valid"))
+}
+
+test "a lookup follows the address's bits" {
+  expect record_of("127.255.255.255") == Record {}
+  expect record_of(each("128.0.0.0", "191.255.255.255")) == Record { site: "fra", region: "eu" }
+  expect record_of("192.0.0.0") == Record { site: "ams" }
+}
+
+test "each family has its own tree" { expect record_of("::1") == Record { site: "ams" } }
+
+test "a name is one printable line" {
+  expect Name.of("São Paulo, 2") is not none
+  expect Name.of(each("", "a\nb", "a\u{0}", "\u{1b}[2J", "\u{202e}a")) is none
+}
