@@ -1,0 +1,101 @@
+// Reads a list of prefixes: CSV with a prefix column, and a site column, a region column or both.
+import csv
+import unicode
+import ./blocks { BadPrefix, Block }
+import ./compiler { Row }
+import ./maps { Field, Name, Record }
+
+pub data BadList { line: Size, problem: Problem }
+
+pub type Problem =
+  | bad_csv(csv.ErrorKind)
+  | bad_header
+  | unknown_column(Text)
+  | bad_prefix(Text, BadPrefix)
+  | bad_name(Field)
+  | conflict(Block, Field, earlier: Name, later: Name)
+
+pub BadList is Shown {
+  fn text(self) -> Text {
+    reason = match @problem {
+      :bad_csv(kind) => "{kind.message()}"
+      :bad_header =>
+        "a list begins with the header prefix,site,region (site or region may be left out)"
+      :unknown_column(name) => "the column \"{name}\" isn't prefix, site or region"
+      :bad_prefix(text, :malformed) =>
+        "\"{text}\" isn't a prefix, such as 10.0.0.0/8 or 2001:db8::/32"
+      :bad_prefix(text, :host_bits(meant)) => "{text} has bits set after its prefix. Is it {meant}?"
+      :bad_name(field) => "the {field.name} has a control character in it"
+      :conflict(block, field, earlier, later) => {
+        "{block} has the {field.name} \"{later}\" here, but \"{earlier}\" earlier in this list"
+      }
+    }
+
+    "line {@line}: {reason}"
+  }
+}
+
+// Returns one row for each prefix, so the order of a list's lines never matters.
+pub fn parse(text: Str, list: Size) -> List<Row> fails BadList {
+  read_rows(text, list) catch csv.ParseError(e) {
+    fail BadList { line: e.line, problem: :bad_csv(e.kind) }
+  }
+}
+
+fn read_rows(text: Str, list: Size) -> List<Row> {
+  var reader = csv.named_reader(text, ',')
+  reader.rename_columns(name => unicode.trim(name).lower_ascii())
+  check_header(reader.names) catch problem { fail BadList { line: reader.line, problem } }
+
+  var contents = Contents {}
+  while reader.next() {
+    contents.add_line(reader) catch problem { fail BadList { line: reader.line, problem } }
+  }
+
+  contents.by_block.map((block, record) => Row { list, block, record })
+}
+
+// An unknown column is refused, or a misspelled one would silently lose a whole field.
+fn check_header(names: [Text]) fails Problem {
+  if not names.has("prefix") or names.size < 2 { fail :bad_header }
+  for name in names {
+    if name != "prefix" and Field.from_name(name) is none { fail :unknown_column(name) }
+  }
+}
+
+type Contents {
+  by_block: Map<Block, Frozen<Record>> = Map(),
+  shared_records: Map<Record, Frozen<Record>> = Map(),
+}
+
+fn Contents.add_line(edit self, reader: csv.Reader) fails Problem {
+  prefix = unicode.trim(reader.get("prefix") else panic("the header has a prefix column"))
+  block = blocks.parse_block(prefix) catch e { fail :bad_prefix(prefix, e) }
+  var record = Record { site: read_name(reader, :site), region: read_name(reader, :region) }
+  if @by_block.get(block) is some(earlier) {
+    record = Record {
+      site: combine(block, :site, earlier.value, record),
+      region: combine(block, :region, earlier.value, record),
+    }
+  }
+
+  @by_block[block] = @shared_records.get_or_insert_by(record, () => Frozen.of(record))
+}
+
+// A column that the list doesn't have is the same as a blank cell.
+fn read_name(reader: csv.Reader, field: Field) -> Name? fails Problem {
+  cell = unicode.trim(try reader.get(field.name))
+  if cell.is_empty() { return none }
+  name = Name.of(cell) else fail :bad_name(field)
+  name
+}
+
+// Two lines for one prefix tie under the spec's rule, so they have to agree where both have a name.
+fn combine(block: Block, field: Field, earlier: Record, later: Record) -> Name? fails Problem {
+  first = earlier.get(field) else return later.get(field)
+  if later.get(field) is some(second) and second != first {
+    fail :conflict(block, field, first, second)
+  }
+
+  first
+}

@@ -1,0 +1,53 @@
+import ./samples { row }
+
+fn refusal(text: Str) -> Text {
+  _ = parse(text, 0) catch e { return "{e}" }
+  "accepted"
+}
+
+test "each line becomes a row of the given list" {
+  expect parse("prefix,site,region\n10.0.0.0/8,fra,eu\n2001:db8::1,,us", 2)
+    == [row(2, "10.0.0.0/8", "fra", "eu"), row(2, "2001:db8::1/128", "", "us")]
+  expect parse("prefix,site,region\n", 0) == []
+}
+
+test "columns are found by name, and a list may give just one field" {
+  expect parse("region,site,prefix\neu,fra,::/0\n", 0) == [row(0, "::/0", "fra", "eu")]
+  expect parse("prefix,region\n::/0,eu\n", 0) == [row(0, "::/0", "", "eu")]
+}
+
+test "a spreadsheet's export is read" {
+  expect parse("\u{feff}Prefix, Site ,REGION\r\n\r\n ::/0 ,fra\u{a0},\"Europe, West\"\r\n", 0)
+    == [row(0, "::/0", "fra", "Europe, West")]
+}
+
+test "a prefix may be repeated if its lines agree" {
+  expect parse("prefix,site,region\n::/0,fra,\n::/0,,eu\n::/0,fra,eu\n::/0,,\n", 0)
+    == [row(0, "::/0", "fra", "eu")]
+}
+
+test "a list can't contradict itself, however the prefix is spelled" {
+  expect refusal("prefix,site\n10.0.0.0/8,fra\n::/0,ams\n::ffff:10.0.0.0/104,ams\n")
+    == `line 4: 10.0.0.0/8 has the site "ams" here, but "fra" earlier in this list`
+  expect refusal("prefix,site,region\n::/0,,eu\n::/0,fra,\n0::/0,fra,us\n")
+    == `line 4: ::/0 has the region "us" here, but "eu" earlier in this list`
+}
+
+test "a list needs a header with only known columns" {
+  text = each("", "10.0.0.0/8,fra,eu\n", "prefix\n::/0\n", "site,region\n")
+  expect parse(text, 0) fails BadList { line: 1, problem: :bad_header }
+  expect refusal("prefix,stie,region\n") == `line 1: the column "stie" isn't prefix, site or region`
+  expect parse("prefix,site,Site\n", 0) fails BadList { problem: :bad_csv(:duplicate_column), .. }
+}
+
+test "a bad line is refused by its number" {
+  expect refusal("prefix,site\n\n10.1.2.3/8,fra\n")
+    == "line 3: 10.1.2.3/8 has bits set after its prefix. Is it 10.0.0.0/8?"
+  expect refusal("prefix,site\n10/8,fra\n")
+    == `line 2: "10/8" isn't a prefix, such as 10.0.0.0/8 or 2001:db8::/32`
+  expect refusal("prefix,site\n::/0,\"a\nb\"\n") == "line 2: the site has a control character in it"
+  expect parse("prefix,site,region\n::/0,fra\n", 0) fails BadList {
+    line: 2,
+    problem: :bad_csv(:wrong_cell_count),
+  }
+}
