@@ -59,7 +59,7 @@ fn Builder.add_block(edit self, block: Block, rows: [Row]) -> Pointer {
 
   zero = @add_block(block.half(false), rows_in_half(rows, block, false))
   one = @add_block(block.half(true), rows_in_half(rows, block, true))
-  @join(zero, one)
+  @add_node(Node { zero, one })
 }
 
 // Narrows the rows that overlap a block to those that overlap one half of it.
@@ -83,9 +83,8 @@ fn Builder.add_record(edit self, take record: Record) -> Pointer {
   :record(index)
 }
 
-// Each record is stored once, so two leaves are identical exactly when their pointers are.
-fn Builder.join(edit self, zero: Pointer, one: Pointer) -> Pointer {
-  if zero is :record(_) and zero == one { return zero }
-  @nodes.push(Node { zero, one })
+fn Builder.add_node(edit self, node: Node) -> Pointer {
+  if node.could_merge() { return node.zero }
+  @nodes.push(node)
   :node(@nodes.size - 1)
 }

@@ -26,6 +26,9 @@ pub fn Node.child(self, bit: Bool) -> Pointer {
   if bit { @one } else { @zero }
 }
 
+// Each record is stored once, so two leaves are identical exactly when their pointers are.
+pub fn Node.could_merge(self) -> Bool { @zero is :record(_) and @zero == @one }
+
 pub data PrefixMap { records: List<Record>, nodes: List<Node>, ipv4: Pointer, ipv6: Pointer }
 
 pub fn PrefixMap.root(self, family: Family) -> Pointer {

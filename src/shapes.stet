@@ -1,0 +1,66 @@
+// Checks that a map from outside has the one shape that the compiler would have given it.
+import ./blocks { Family, Length }
+import ./maps { Pointer, PrefixMap }
+
+pub type Flaw =
+  | dangling_pointer
+  | too_deep(Family)
+  | misplaced_node(Size)
+  | unmerged_node(Size)
+  | unused_node(Size)
+  | misplaced_record(Size)
+  | repeated_record(Size)
+  | unused_record(Size)
+
+pub Flaw is Shown {
+  fn text(self) -> Text {
+    match self {
+      :dangling_pointer => "a pointer leads past the last record or node"
+      :too_deep(family) => "the {family.title} tree has more than {family.bits} levels"
+      :misplaced_node(index) => "node {index} is out of order, or has two parents"
+      :unmerged_node(index) => "node {index} has the same record on both sides"
+      :unused_node(index) => "node {index} is never reached"
+      :misplaced_record(index) => "record {index} is out of order"
+      :repeated_record(index) => "record {index} is the same as an earlier one"
+      :unused_record(index) => "record {index} is never used"
+    }
+  }
+}
+
+pub fn check(map: PrefixMap) fails Flaw {
+  var seen = Seen {}
+  seen.walk(map, map.ipv4, :ipv4, 0)
+  seen.walk(map, map.ipv6, :ipv6, 0)
+  if seen.nodes < map.nodes.size { fail :unused_node(seen.nodes) }
+  if seen.records < map.records.size { fail :unused_record(seen.records) }
+
+  var distinct = Set<maps.Record>()
+  for index, record in map.records {
+    if distinct.has(record) { fail :repeated_record(index) }
+    distinct.add(record)
+  }
+}
+
+// How many nodes and records a walk has met, which is also the index that the next one must have.
+type Seen { nodes: Size = 0, records: Size = 0 }
+
+// A loop fails by its depth, and a shared node by its index, so a hostile map can't make this slow.
+fn Seen.walk(edit self, map: PrefixMap, pointer: Pointer, family: Family, depth: Length)
+    fails Flaw {
+  match pointer {
+    :record(index) => {
+      if index >= map.records.size { fail :dangling_pointer }
+      if index > @records { fail :misplaced_record(index) }
+      if index == @records { @records = index + 1 }
+    }
+    :node(index) => {
+      node = map.nodes.get(index) else fail :dangling_pointer
+      if depth >= family.bits { fail :too_deep(family) }
+      @walk(map, node.zero, family, depth + 1)
+      @walk(map, node.one, family, depth + 1)
+      if index != @nodes { fail :misplaced_node(index) }
+      if node.could_merge() { fail :unmerged_node(index) }
+      @nodes = index + 1
+    }
+  }
+}
