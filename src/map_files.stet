@@ -48,7 +48,17 @@ pub fn pointer_width(record_count: Size, node_count: Size) -> Width {
   if targets <= 2 { 1 } else { (targets - 1).bit_width() }
 }
 
-pub fn encode(map: PrefixMap) -> List<u8> {
+// Reads the bytes back before it returns them, so that a bug can't ship a wrong file.
+pub fn encode_checked(map: PrefixMap) -> List<u8> {
+  claim decode(result) == map
+
+  file = encode(map)
+  read_back = decode(file) catch damage { panic("a compiled map's file is invalid: {damage}") }
+  if read_back != map { panic("a compiled map's file reads back as another map") }
+  file
+}
+
+fn encode(map: PrefixMap) -> List<u8> {
   width = pointer_width(map.records.size, map.nodes.size)
   var header = copy magic.bytes
   header.extend([version, u8(width)])
