@@ -2,15 +2,19 @@
 import cli
 import io
 import system
+import ./blocks
 import ./compiler { Row }
 import ./lists
 import ./map_files
 import ./maps { PrefixMap }
+import ./output
 
 // Compiles prioritized lists of address prefixes into a map file, and inspects such files.
 type Command =
   | build(lists: ListFiles, Build)  // compile CSV lists, given from highest priority to lowest
-  | validate(map: cli.File)         // check a map, and exit with 1 if it's invalid
+  // look up these addresses, or those on standard input
+  | lookup(map: cli.File, addresses: List<Text>)
+  | validate(map: cli.File)  // check a map, and exit with 1 if it's invalid
 
 type ListFiles = List<cli.File> where it.size > 0
 
@@ -41,6 +45,7 @@ fn main() -> u8 {
 fn run(command: Command) -> u8 {
   match command {
     :build(list_files, options) => build(list_files, options.out)
+    :lookup(map_file, addresses) => lookup(load(map_file), addresses)
     :validate(map_file) => validate(map_file)
   }
 }
@@ -71,6 +76,36 @@ fn read_lists(files: [cli.File]) -> List<Row> {
   }
 
   rows
+}
+
+fn load(file: cli.File) -> PrefixMap {
+  bytes = io.read(file.path())
+  map_files.decode(bytes) catch damage { fail Trouble { message: "{file.text()}: {damage}" } }
+}
+
+// One bad address doesn't stop the rest, but it does set the exit code.
+fn lookup(map: PrefixMap, arguments: [Text]) -> u8 {
+  var exit_code: u8 = 0
+  io.with_stdout(print => {
+    print(output.lookup_header)
+    each_query(arguments, query => {
+      if blocks.parse_address(query) is some(address) {
+        print(output.lookup_line(query, map.lookup(address)))
+      } else {
+        exit_code = report(exit_trouble, "\"{query}\" isn't an IP address")
+      }
+    })
+  })
+
+  exit_code
+}
+
+fn each_query(arguments: [Text], answer: fn(Str) fails io.Error) {
+  if arguments.is_empty() {
+    io.each_stdin_line(line => if not line.trim().is_empty() { answer(line.trim().utf8_lossy()) })
+  } else {
+    for argument in arguments { answer(argument) }
+  }
 }
 
 fn validate(file: cli.File) -> u8 {

@@ -25,6 +25,10 @@ fn with_tool(scene: fn()) {
   })
 }
 
+fn printed(exit_code: u8, lines: Str) -> CommandResult {
+  CommandResult { exit_code, stdout: "{lines}\n" }
+}
+
 fn refusal(exit_code: u8, message: Str) -> CommandResult {
   CommandResult { exit_code, stderr: "prefixmap: {message}\n" }
 }
@@ -69,9 +73,48 @@ test "a build never overwrites one of its lists" with scenarios {
   })
 }
 
+test "addresses are looked up, and the first list has the highest priority" with scenarios {
+  with_tool(() => {
+    expect run_command("build -o new.map overrides.csv geo.csv").exit_code == 0
+    expect run_command("lookup new.map 10.1.0.1 10.2.0.0 2001:DB8::1 ::ffff:10.0.0.1 11.0.0.0")
+      == printed(0, """
+        address,site,region
+        10.1.0.1,lhr,eu
+        10.2.0.0,fra,eu
+        2001:DB8::1,iad,us
+        ::ffff:10.0.0.1,lhr,eu
+        11.0.0.0,,
+        """)
+  })
+}
+
+test "addresses come from standard input, and a bad one doesn't stop the rest" with scenarios {
+  with_tool(() => {
+    expect run_command("lookup old.map", input: " 10.1.0.1\r\n\n10.0.0.0/8\n10.0.0.1")
+      == CommandResult {
+        exit_code: 2,
+        stdout: "address,site,region\n10.1.0.1,ams,eu\n10.0.0.1,fra,eu\n",
+        stderr: "prefixmap: \"10.0.0.0/8\" isn't an IP address\n",
+      }
+  })
+}
+
+test "a damaged map gives no answers" with scenarios {
+  with_tool(() => {
+    var bytes = read_file_bytes("old.map") else panic("it was built")
+    bytes[bytes.size - 6] = 'k'  // This turns the region "us" into "uk".
+    write_file("bad.map", bytes)
+    refused = refusal(2, "bad.map: its checksum is wrong, so it's damaged or incomplete")
+    expect run_command("lookup bad.map 10.0.0.1") == refused
+  })
+}
+
 test "whatever fails, the map is the old edition or the new one" with scenarios {
   with_tool(() => {
-    check_all_or_nothing("build -o old.map overrides.csv geo.csv", reads: ["validate old.map"])
+    check_all_or_nothing("build -o old.map overrides.csv geo.csv", reads: [
+      "validate old.map",
+      "lookup old.map 10.1.0.1",
+    ])
   })
 }
 
@@ -79,6 +122,7 @@ table Concurrent | arguments: Str {
   build_one      | "build -o old.map overrides.csv"
   build_both     | "build -o old.map overrides.csv geo.csv"
   validate       | "validate old.map"
+  lookup         | "lookup old.map 10.1.0.1 2001:db8::1"
 }
 
 test "two commands at once act as if one ran after the other" (

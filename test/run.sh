@@ -23,6 +23,9 @@ expect_exit 0 "$PROGRAM" build -o old.map geo.csv
 expect_exit 0 "$PROGRAM" validate old.map
 expect_text out 'valid: 2 records, 8 nodes, 4-bit pointers'
 
+echo 10.9.8.7 | expect_exit 0 "$PROGRAM" lookup old.map
+expect_text out '10.9.8.7,fra,eu'
+
 expect_exit 1 "$PROGRAM" validate geo.csv
 expect_exit 2 "$PROGRAM" validate missing
 expect_text err 'no such file or folder'
