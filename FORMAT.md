@@ -18,9 +18,10 @@ to follow for a 0 bit, and one for a 1 bit. A pointer P below R is record P, and
 P − R. Names are UTF-8 with no control characters, and an empty one means that there's none.
 
 **To look up an address,** start at its family's root, and follow its bits from the left until you
-reach a record. Look up an address in ::ffff:0:0/96 as IPv4, by its last 32 bits.
+reach a record. Look up an address in ::ffff:0:0/96 as IPv4, by its last 32 bits. What the IPv6
+tree holds for that block is never used.
 
-**There's one valid file for any set of assignments,** so equal editions have equal bytes:
+**There's one valid file for any two trees,** however the lists spelled them:
 
 - W is the fewest bits, and at least one, that can hold R + N − 1.
 - Walk the IPv4 tree and then the IPv6 tree, taking the 0 side first. Records are numbered as the

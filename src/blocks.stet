@@ -1,5 +1,6 @@
 // Addresses as strings of bits, and blocks of addresses that share their leading bits.
 import addr
+import big { Nat }
 
 pub type Length = Int where 0 <= it <= 128
 pub type Position = Int where 0 <= it < 128
@@ -18,7 +19,7 @@ pub data Block { start: Address, length: Length } where length <= start.family.b
 pub type BadPrefix = malformed | host_bits(meant: Block)
 
 // ::ffff:0:0/96, whose addresses are another way to write the IPv4 ones.
-const mapped_length = 96
+pub const ipv4_mapped = Block { start: Address { family: :ipv6, low: 0xffff << 32 }, length: 96 }
 
 // Reads an IPv4 or IPv6 address. One such as ::ffff:192.0.2.1 is read as IPv4.
 pub fn parse_address(text: [u8]) -> Address? { from_std((try addr.parse(text)).unmapped()) }
@@ -40,7 +41,12 @@ fn from_std(address: addr.Addr) -> Address {
 
 fn from_std_net(net: addr.Net) -> Block {
   first = net.first.unmapped()
-  length = if first == net.first { net.prefix_length } else { net.prefix_length - mapped_length }
+  length = if first == net.first {
+    net.prefix_length
+  } else {
+    net.prefix_length - ipv4_mapped.length
+  }
+
   Block { start: from_std(first), length }
 }
 
@@ -102,4 +108,21 @@ pub fn Block.half(self, bit: Bool) -> Block {
   }
 
   Block { start: @start.with_bit(@length, bit), length: @length + 1 }
+}
+
+// The addresses in `ipv4_mapped` are counted as IPv4, so an IPv6 block around them leaves them out.
+pub fn Block.address_count(self) -> Nat {
+  size = Nat.from_u64(1).shl(@start.family.bits - @length)
+  if not @covers(ipv4_mapped) { return size }
+  size.checked_sub(Nat.from_u64(1 << 32))
+    else panic("a block is no smaller than one that it covers")
+}
+
+fn Block.covers(self, inner: Block) -> Bool {
+  if @start.family != inner.start.family or @length > inner.length { return false }
+  for position in 0..@length {
+    if @start.bit(position) != inner.start.bit(position) { return false }
+  }
+
+  true
 }

@@ -38,3 +38,17 @@ test "a block splits into halves" {
   expect parse_block("::/64").half(true) == parse_block("::8000:0:0:0/65")
   expect parse_block("::/127").half(true) == parse_block("::1/128")
 }
+
+fn count(prefix: Str) -> Text { parse_block(prefix).address_count().decimal() }
+
+test "a block's addresses are counted exactly" {
+  expect count("10.0.0.1") == "1" and count("::1") == "1"
+  expect count("0.0.0.0/0") == "4294967296"
+  expect count("8000::/1") == "170141183460469231731687303715884105728"
+}
+
+test "the IPv6 spellings of IPv4 addresses aren't counted a second time" {
+  expect count("::/0") == "340282366920938463463374607427473244160"  // 2^128 - 2^32
+  expect count("::/81") == "140737488355328"  // 2^47, since it ends before them
+  expect count("::fffe:0:0/95") == "4294967296" and count("::fffe:0:0/96") == "4294967296"
+}

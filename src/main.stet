@@ -3,6 +3,7 @@ import cli
 import io
 import system
 import ./blocks
+import ./changes
 import ./compiler { Row }
 import ./lists
 import ./map_files
@@ -14,7 +15,8 @@ type Command =
   | build(lists: ListFiles, Build)  // compile CSV lists, given from highest priority to lowest
   // look up these addresses, or those on standard input
   | lookup(map: cli.File, addresses: List<Text>)
-  | validate(map: cli.File)  // check a map, and exit with 1 if it's invalid
+  | validate(map: cli.File)                     // check a map, and exit with 1 if it's invalid
+  | diff(old_map: cli.File, new_map: cli.File)  // list the changed blocks, and exit with 1 if any
 
 type ListFiles = List<cli.File> where it.size > 0
 
@@ -25,7 +27,7 @@ data Build {
 Command is cli.Cli
 Build is cli.Cli { out as "-o --out MAP" }
 
-// As with cmp and grep, 1 means that the answer is no, and 2 that there's no answer.
+// As with diff and grep, 1 means that the answer is no, and 2 that there's no answer.
 const exit_no: u8 = 1
 const exit_trouble: u8 = 2
 
@@ -47,6 +49,7 @@ fn run(command: Command) -> u8 {
     :build(list_files, options) => build(list_files, options.out)
     :lookup(map_file, addresses) => lookup(load(map_file), addresses)
     :validate(map_file) => validate(map_file)
+    :diff(old_file, new_file) => diff(load(old_file), load(new_file))
   }
 }
 
@@ -113,6 +116,18 @@ fn validate(file: cli.File) -> u8 {
   map = map_files.decode(bytes) catch damage { return report(exit_no, "{file.text()}: {damage}") }
   Console.print("valid: {describe(map, bytes.size)}")
   0
+}
+
+// The summary goes to standard error, so that the output is only CSV.
+fn diff(earlier: PrefixMap, later: PrefixMap) -> u8 {
+  found = changes.compare(earlier, later)
+  io.with_stdout(print => {
+    print(output.diff_header)
+    for change in found { print(output.diff_line(change)) }
+  })
+
+  io.print_error(output.diff_summary(found))
+  if found.is_empty() { 0 } else { exit_no }
 }
 
 fn describe(map: PrefixMap, file_size: Size) -> Text {

@@ -3,6 +3,7 @@ import server/scenarios {
   CommandResult, check_all_or_nothing, check_concurrent, read_file, read_file_bytes, run_command,
   write_file,
 }
+import ./model { Entry, World }
 
 const geo = """
   prefix,site,region
@@ -99,6 +100,77 @@ test "addresses come from standard input, and a bad one doesn't stop the rest" w
   })
 }
 
+test "diff lists and counts what a new edition moves" with scenarios {
+  with_tool(() => {
+    write_file("v6.csv", "prefix,region\n2001:db8:8000::/33,ca\n")
+    expect run_command("build -o new.map overrides.csv v6.csv geo.csv").exit_code == 0
+    expect run_command("diff old.map new.map") == CommandResult {
+      ..printed(1, """
+        prefix,addresses,old_site,old_region,new_site,new_region
+        10.0.0.0/16,65536,fra,eu,lhr,eu
+        10.1.0.0/16,65536,ams,eu,lhr,eu
+        2001:db8:8000::/33,39614081257132168796771975168,iad,us,iad,ca
+        """),
+      stderr: "3 blocks changed: 131072 IPv4 and 39614081257132168796771975168 IPv6 addresses\n",
+    }
+
+    expect run_command("diff old.map old.map") == CommandResult {
+      stdout: "prefix,addresses,old_site,old_region,new_site,new_region\n",
+      stderr: "0 blocks changed: 0 IPv4 and 0 IPv6 addresses\n",
+    }
+  })
+}
+
+fn build_edition(name: Str, entries: [Entry], world: World) {
+  for list in 0..3 {
+    var text = "prefix,site,region\n"
+    for entry in entries.filter(entry => entry.list == list) {
+      text.add("{entry.prefix(world)},{entry.site.text},{entry.region.text}\n")
+    }
+
+    write_file("{list}.csv", text)
+  }
+
+  expect run_command("build -o {name} 0.csv 1.csv 2.csv").exit_code == 0
+}
+
+test "from lists to output, the commands agree with the model" (
+  first: List<Entry>,
+  second: List<Entry>,
+  world: World,
+) with scenarios {
+  (earlier, later) = (model.without_repeats(first), model.without_repeats(second))
+  var queries = "", answers = "address,site,region\n"
+  for spot in 0..model.world_size {
+    queries.add("{world.address(spot)}\n")
+    answers.add("{world.address(spot)},{model.assignment(later, spot)}\n")
+  }
+
+  var table = "prefix,addresses,old_site,old_region,new_site,new_region\n", total = i128(0)
+  moves = model.changes(earlier, later, world)
+  for (prefix, spots, move) in moves {
+    table.add("{prefix},{spots * world.spot_size},{move}\n")
+    total += spots * world.spot_size
+  }
+
+  counts = if world is :ipv4_top | :ipv4_bottom {
+    "{total} IPv4 and 0"
+  } else {
+    "0 IPv4 and {total}"
+  }
+
+  with_tool(() => {
+    build_edition("a.map", earlier, world)
+    build_edition("b.map", later, world)
+    expect run_command("lookup b.map", input: queries) == CommandResult { stdout: answers }
+    expect run_command("diff a.map b.map") == CommandResult {
+      exit_code: if moves.is_empty() { 0 } else { 1 },
+      stdout: table,
+      stderr: "{moves.size.with_noun("block", "blocks")} changed: {counts} IPv6 addresses\n",
+    }
+  })
+}
+
 test "a damaged map gives no answers" with scenarios {
   with_tool(() => {
     var bytes = read_file_bytes("old.map") else panic("it was built")
@@ -106,6 +178,8 @@ test "a damaged map gives no answers" with scenarios {
     write_file("bad.map", bytes)
     refused = refusal(2, "bad.map: its checksum is wrong, so it's damaged or incomplete")
     expect run_command("lookup bad.map 10.0.0.1") == refused
+    expect run_command("diff bad.map old.map") == refused
+    expect run_command("diff old.map bad.map") == refused
   })
 }
 

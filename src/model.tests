@@ -1,22 +1,24 @@
-// A slow and obvious version of the spec, over a world of 16 addresses. It shares no code with the
+// A slow and obvious version of the spec, over a world of 16 spots. It shares no code with the
 // program, and speaks to it only in text.
 
 pub const world_size = 16
 pub type Spot = Int where 0 <= it < world_size
 
-// Where the 16 addresses are, with the length of the prefix that they all share.
-pub table World | length: Int {
-  ipv4_top      | 0
-  ipv4_bottom   | 28
-  ipv6_middle   | 62
-  ipv6_bottom   | 124
+// Where the 16 spots are, with the length of the prefix that they share and the addresses in each.
+pub table World | length: Int | spot_size: i128 {
+  ipv4_top      | 0           | 1 << 28
+  ipv4_bottom   | 28          | 1
+  ipv6_middle   | 62          | 1 << 62
+  ipv6_bottom   | 124         | 1
 }
 
-// In the top and middle worlds, a spot is really a block, and this is its first address.
+// Returns the first address in a spot, in its standard spelling (RFC 5952).
 pub fn World.address(self, spot: Spot) -> Text {
   match self {
     :ipv4_top => "{spot * 16}.0.0.0"
     :ipv4_bottom => "255.255.255.{240 + spot}"
+    :ipv6_middle | :ipv6_bottom if spot == 0 => "2001:db8::"
+    :ipv6_middle if spot % 4 == 0 => "2001:db8:0:{spot / 4}::"
     :ipv6_middle => "2001:db8:0:{spot / 4}:{(spot % 4 * 0x4000).hex(1)}::"
     :ipv6_bottom => "2001:db8::{spot.hex(1)}"
   }
@@ -74,4 +76,27 @@ pub fn assignment(entries: [Entry], spot: Spot) -> Text {
   site = decide(entries, spot, entry => entry.site)
   region = decide(entries, spot, entry => entry.region)
   "{site.text},{region.text}"
+}
+
+// Returns each largest block whose spots all go from one assignment to one other, in order, with
+// its number of spots and those two assignments.
+pub fn changes(earlier: [Entry], later: [Entry], world: World) -> List<(Text, Int, Text)> {
+  moves = List.filled_by(world_size, spot => (assignment(earlier, spot), assignment(later, spot)))
+  var found = List<(Text, Int, Text)>(), spot = 0
+  while spot < world_size {
+    var depth = 0, size = world_size
+    while spot % size != 0 or moves[spot..spot + size].any(move => move != moves[spot]) {
+      depth += 1
+      size /= 2
+    }
+
+    (was, now) = moves[spot]
+    if was != now {
+      found.push(("{world.address(spot)}/{world.length + depth}", size, "{was},{now}"))
+    }
+
+    spot += size
+  }
+
+  found
 }

@@ -26,6 +26,13 @@ expect_text out 'valid: 2 records, 8 nodes, 4-bit pointers'
 echo 10.9.8.7 | expect_exit 0 "$PROGRAM" lookup old.map
 expect_text out '10.9.8.7,fra,eu'
 
+printf 'prefix,site\n10.1.0.0/16,ams\n' > overrides.csv
+expect_exit 0 "$PROGRAM" build -o new.map overrides.csv geo.csv
+expect_exit 0 "$PROGRAM" diff old.map old.map
+expect_exit 1 "$PROGRAM" diff old.map new.map
+expect_text out '10.1.0.0/16,65536,fra,eu,ams,eu'
+expect_text err '1 block changed: 65536 IPv4 and 0 IPv6 addresses'
+
 expect_exit 1 "$PROGRAM" validate geo.csv
 expect_exit 2 "$PROGRAM" validate missing
 expect_text err 'no such file or folder'
