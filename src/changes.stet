@@ -5,47 +5,90 @@ import ./maps { Pointer, PrefixMap, Record, leaf_of }
 
 pub data Change { block: Block, was: read Record, now: read Record }
 
+pub spec fn times_listed(changes: [Change], address: Address) -> Int {
+  changes.count(change => change.block.contains(address))
+}
+
+pub spec fn has_moved(earlier: PrefixMap, later: PrefixMap, address: Address) -> Bool {
+  earlier.assignment(address) != later.assignment(address)
+}
+
+pub spec fn Change.is_true_of(self, earlier: PrefixMap, later: PrefixMap) -> Bool {
+  every address: Address {
+    if @block.contains(address) {
+      earlier.assignment(address) == @was and later.assignment(address) == @now
+    }
+  }
+}
+
 // Returns the changes in order of address, with IPv4 first. Each block is as large as it can be,
 // since both of the trees are merged.
 pub fn compare(earlier: PrefixMap, later: PrefixMap) -> List<Change> {
+  // A changed address is in exactly one block, and any other address is in none. This leaves out
+  // only the IPv6 spellings of IPv4 addresses, which nothing looks up.
+  claim every address: Address {
+    if not blocks.ipv4_mapped.contains(address) {
+      times_listed(result, address) == if has_moved(earlier, later, address) { 1 } else { 0 }
+    }
+  }
+
+  // Each block shows the records that all of its addresses had and have.
+  claim every change in result { change.is_true_of(earlier, later) }
+
   var changes = List<Change>()
-  add_changes(edit changes, Family.ipv4.whole_block(), earlier, earlier.ipv4, later, later.ipv4)
-  add_changes(edit changes, Family.ipv6.whole_block(), earlier, earlier.ipv6, later, later.ipv6)
+  add_changes(edit changes, Family.ipv4.whole_block(), top(earlier, :ipv4), top(later, :ipv4))
+  add_changes(edit changes, Family.ipv6.whole_block(), top(earlier, :ipv6), top(later, :ipv6))
   changes
 }
 
-// Walks both trees together. Where one has reached a record, it waits there for the other.
-fn add_changes(
-  edit changes: List<Change>,
-  block: Block,
-  earlier: PrefixMap,
-  in_earlier: Pointer,
-  later: PrefixMap,
-  in_later: Pointer,
-) {
+// How far a walk has come in one edition.
+type Place { map: read PrefixMap, pointer: Pointer }
+
+fn top(map: PrefixMap, family: Family) -> Place { Place { map, pointer: map.root(family) } }
+
+// A record stands for both halves of its block, so it waits there for the other tree.
+fn Place.step(self, bit: Bool) -> Place {
+  match @pointer {
+    :record(_) => self
+    :node(index) => Place { map: @map, pointer: @map.nodes[index].child(bit) }
+  }
+}
+
+spec fn Place.decides(self, block: Block) -> Bool {
+  every address: Address {
+    if block.contains(address) {
+      leaf_of(@map.nodes, @pointer, block.length, address)
+        == leaf_of(@map.nodes, @map.root(address.family), 0, address)
+    }
+  }
+}
+
+// Walks both trees together, and adds the changes inside one block.
+fn add_changes(edit changes: List<Change>, block: Block, earlier: Place, later: Place) {
   from earlier, later
+  proved require earlier.decides(block), later.decides(block)
+  claim every address: Address {
+    if not blocks.ipv4_mapped.contains(address) {
+      is_added = block.contains(address) and has_moved(earlier.map, later.map, address)
+      times_listed(changes, address) == times_listed(old changes, address) + Int(is_added)
+    }
+  }
+
+  claim if every change in old changes { change.is_true_of(earlier.map, later.map) } {
+    every change in changes { change.is_true_of(earlier.map, later.map) }
+  }
 
   // These addresses were compared in the IPv4 tree.
   if block == blocks.ipv4_mapped { return }
 
-  if in_earlier is :record(was) and in_later is :record(now) {
-    if earlier.records[was] != later.records[now] {
-      changes.push(Change { block, was: earlier.records[was], now: later.records[now] })
-    }
-
+  if earlier.pointer is :record(was) and later.pointer is :record(now) {
+    change = Change { block, was: earlier.map.records[was], now: later.map.records[now] }
+    if change.was != change.now { changes.push(change) }
     return
   }
 
-  for bit in [false, true] {
-    add_changes(
-      edit changes,
-      block.half(bit),
-      earlier,
-      earlier.step(in_earlier, bit),
-      later,
-      later.step(in_later, bit),
-    )
-  }
+  add_changes(edit changes, block.half(false), earlier.step(false), later.step(false))
+  add_changes(edit changes, block.half(true), earlier.step(true), later.step(true))
 }
 
 pub fn address_count(changes: [Change], family: Family) -> Nat {

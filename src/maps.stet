@@ -38,14 +38,6 @@ pub fn PrefixMap.root(self, family: Family) -> Pointer {
   }
 }
 
-// Goes down one level. A record stands for both halves of its block.
-pub fn PrefixMap.step(self, pointer: Pointer, bit: Bool) -> Pointer {
-  match pointer {
-    :record(_) => pointer
-    :node(index) => @nodes[index].child(bit)
-  }
-}
-
 // The index of the record that `address` reaches from a pointer that's `depth` levels down.
 pub spec fn leaf_of(nodes: [Node], pointer: Pointer, depth: Int, address: Address) -> Int? {
   decreases 128 - depth
