@@ -82,12 +82,16 @@ fn read_lists(files: [cli.File]) -> List<Row> {
 }
 
 fn load(file: cli.File) -> PrefixMap {
+  claim if succeeds { result.is_complete() }
+
   bytes = io.read(file.path())
   map_files.decode(bytes) catch damage { fail Trouble { message: "{file.text()}: {damage}" } }
 }
 
 // One bad address doesn't stop the rest, but it does set the exit code.
 fn lookup(map: PrefixMap, arguments: [Text]) -> u8 {
+  proved require map.is_complete()
+
   var exit_code: u8 = 0
   io.with_stdout(print => {
     print(output.lookup_header)

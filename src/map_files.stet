@@ -95,6 +95,11 @@ fn put_pointer(edit writer: bits.Writer, pointer: Pointer, record_count: Size, w
 
 // Accepts only a file that `encode` could have written for a compiled map.
 pub fn decode(file: [u8]) -> PrefixMap fails Damage {
+  // The only recursion is the walk of a tree, which stops at 128 levels.
+  claim never panics except ["deep recursion"]
+  claim terminates
+  claim if succeeds { result.is_complete() }
+
   if not file.starts_with(magic) { fail :not_a_map }
   if file.size < header_size + checksum_size { fail :bad_checksum }
   if file[magic.size] != version { fail :unknown_version(file[magic.size]) }

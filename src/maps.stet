@@ -57,19 +57,26 @@ pub spec fn PrefixMap.assignment(self, address: Address) -> Record? {
   if 0 <= index < @records.size { @records[index] } else { none }
 }
 
+pub spec fn PrefixMap.is_complete(self) -> Bool {
+  every address: Address { @assignment(address) is not none }
+}
+
 pub fn PrefixMap.lookup(self, address: Address) -> read Record {
+  proved require @is_complete()
+  claim never panics
+  claim terminates
   claim @assignment(address) == result
 
   var pointer = @root(address.family), depth = 0
   loop {
-    invariant depth >= 0
+    decreases 128 - depth
+    invariant 0 <= depth <= 128
     invariant leaf_of(@nodes, pointer, depth, address)
       == leaf_of(@nodes, @root(address.family), 0, address)
 
     match pointer {
       :record(index) => return @records[index]
       :node(index) => {
-        if depth >= address.family.bits { panic("a tree is no deeper than its addresses") }
         pointer = @nodes[index].child(address.bit(depth))
         depth += 1
       }

@@ -1,6 +1,6 @@
 // Checks that a map from outside has the one shape that the compiler would have given it.
-import ./blocks { Family, Length }
-import ./maps { Pointer, PrefixMap }
+import ./blocks { Address, Family, Length }
+import ./maps { Pointer, PrefixMap, Record, leaf_of }
 
 pub type Flaw =
   | dangling_pointer
@@ -28,13 +28,15 @@ pub Flaw is Shown {
 }
 
 pub fn check(map: PrefixMap) fails Flaw {
+  claim if succeeds { map.is_complete() }
+
   var seen = Seen {}
   seen.walk(map, map.ipv4, :ipv4, 0)
   seen.walk(map, map.ipv6, :ipv6, 0)
   if seen.nodes < map.nodes.size { fail :unused_node(seen.nodes) }
   if seen.records < map.records.size { fail :unused_record(seen.records) }
 
-  var distinct = Set<maps.Record>()
+  var distinct = Set<Record>()
   for index, record in map.records {
     if distinct.has(record) { fail :repeated_record(index) }
     distinct.add(record)
@@ -47,6 +49,15 @@ type Seen { nodes: Size = 0, records: Size = 0 }
 // A loop fails by its depth, and a shared node by its index, so a hostile map can't make this slow.
 fn Seen.walk(edit self, map: PrefixMap, pointer: Pointer, family: Family, depth: Length)
     fails Flaw {
+  decreases 128 - depth
+  claim if succeeds {
+    every address: Address {
+      if address.family == family {
+        leaf_of(map.nodes, pointer, depth, address) is some(index) and 0 <= index < map.records.size
+      }
+    }
+  }
+
   match pointer {
     :record(index) => {
       if index >= map.records.size { fail :dangling_pointer }
