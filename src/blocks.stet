@@ -64,6 +64,10 @@ pub Block is Shown {
 }
 
 pub fn Address.bit(self, position: Position) -> Bool {
+  // Every proof about blocks rests on this, so it's tied to the address as one 128-bit number.
+  spec number = @high * (1 << 64) + @low
+  claim result == (number / (1 << (127 - position)) % 2 == 1) by { cases position }
+
   word = if position < 64 { @high >> (63 - position) } else { @low >> (127 - position) }
   word & 1 == 1
 }

@@ -34,6 +34,13 @@ const exit_trouble: u8 = 2
 // Why a command couldn't do its job, in words for the user.
 type Trouble { message: Text }
 
+// The only write is an atomic save, of bytes that have been read back and checked.
+claim never uses files except [io.is_same_file, io.read, io.read_text, io.save]
+
+claim before io.save(_, saved, _) {
+  any map_files.encode_checked(_) returned bytes { saved == bytes }
+}
+
 fn main() -> u8 {
   command = cli.read<Command>("prefixmap") catch e { return cli.report(e) }
   run(command) catch e {
