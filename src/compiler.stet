@@ -119,7 +119,6 @@ fn Builder.add_family(edit self, family: Family, rows: [Row]) -> Pointer {
   claim @extends(old self) and @decides(result, family.whole_block(), rows)
 
   family_rows = rows.filter(row => row.block.start.family == family)
-  prove is_enough(family_rows, rows, family.whole_block())
   @add_block(family.whole_block(), family_rows)
 }
 

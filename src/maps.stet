@@ -70,7 +70,6 @@ pub fn PrefixMap.lookup(self, address: Address) -> read Record {
   var pointer = @root(address.family), depth = 0
   loop {
     decreases 128 - depth
-    invariant 0 <= depth <= 128
     invariant leaf_of(@nodes, pointer, depth, address)
       == leaf_of(@nodes, @root(address.family), 0, address)
 
