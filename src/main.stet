@@ -74,7 +74,9 @@ fn build(list_files: [cli.File], out: cli.File) -> u8 {
   map = compiler.compile(read_lists(list_files))
   bytes = map_files.encode_checked(map)
   io.save(out.path(), bytes)
-  Console.print("built: {describe(map, bytes.size)}")
+
+  // On standard output, this would spoil a map that was saved to /dev/stdout.
+  io.print_error("built: {describe(map, bytes.size)}")
   0
 }
 

@@ -38,7 +38,7 @@ test "a map is built, and is valid" with scenarios {
   with_tool(() => {
     figures = "4 records, 47 nodes, 6-bit pointers, 123 bytes\n"
     expect run_command("build -o new.map overrides.csv geo.csv")
-      == CommandResult { stdout: "built: {figures}" }
+      == CommandResult { stderr: "built: {figures}" }
     expect run_command("validate new.map") == CommandResult { stdout: "valid: {figures}" }
   })
 }

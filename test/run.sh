@@ -37,6 +37,9 @@ expect_exit 1 "$PROGRAM" validate geo.csv
 expect_exit 2 "$PROGRAM" validate missing
 expect_text err 'no such file or folder'
 
+# A map that's sent down a pipe has nothing added to it.
+"$PROGRAM" build -o /dev/stdout geo.csv | cmp - old.map
+
 # A link is another name for the list, so it can't be the output either.
 ln -s geo.csv link
 expect_exit 2 "$PROGRAM" build -o link geo.csv
