@@ -53,7 +53,9 @@ pub fn compile(rows: [Row]) -> PrefixMap {
 
   // No record is stored twice, and identical neighbors are always merged.
   claim has_no_repeats(result.records)
-  claim every node in result.nodes { not node.could_merge() }
+  claim every node in result.nodes {
+    if node.zero is :record(left) and node.one is :record(right) { left != right }
+  }
 
   var builder = Builder {}
   ipv4 = builder.add_family(:ipv4, rows)

@@ -1,3 +1,4 @@
+import ./changes
 import ./compiler
 import ./model { Entry, World }
 import ./samples { row }
@@ -97,5 +98,7 @@ test "a forged file is refused, or is the one encoding of a whole map" (
 
   map = decode(forged) catch _ { return }
   expect encode(map) == forged
+  expect changes.compare(map, map).is_empty()
+  expect changes.compare(map, sample()).size == changes.compare(sample(), map).size
   for spot in 0..model.world_size { _ = map.lookup(samples.address(world.address(spot))) }
 }
