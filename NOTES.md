@@ -22,3 +22,20 @@
    narrowest pointers that fit.
 5. A damaged file is refused. It never crashes the command or gives an answer.
 6. A build that fails or is interrupted never damages the last edition, or one of the lists.
+
+## Other rules that a user would notice
+
+- A list is UTF-8 and begins with its header. Columns may come in any order and any case, and an
+  unknown one is refused, since it may be a misspelling. There are no comments.
+- Space around a cell is dropped. Names are otherwise compared exactly, so `FRA` isn't `fra`, and one
+  with a control character is refused.
+- A bare address in a list is a /32 or a /128. A prefix with bits set after its length is refused.
+- A list may repeat a prefix, unless it gives one field two different names.
+- A build stops at the first bad line, and refuses an output that's one of its lists.
+- The IPv4 and IPv6 trees are separate, so a default for everyone takes both 0.0.0.0/0 and ::/0.
+- An address with no assignment isn't an error, and is printed with blank fields.
+- `lookup` reports an address that it can't read, answers the rest, and exits with 2.
+- `lookup` and `diff` validate the whole of each map before they print anything.
+- `diff` lists the largest blocks that it can, in order of address, with IPv4 first. Gaining or
+  losing an assignment is a change.
+- An IPv6 block around ::ffff:0:0/96 is counted without those 2^32 addresses.
