@@ -38,4 +38,5 @@
 - `lookup` and `diff` validate the whole of each map before they print anything.
 - `diff` lists the largest blocks that it can, in order of address, with IPv4 first. Gaining or
   losing an assignment is a change.
-- An IPv6 block around ::ffff:0:0/96 is counted without those 2^32 addresses.
+- An IPv6 block around ::ffff:0:0/96 is counted without those 2^32 addresses, and they never split
+  one. So a change to ::fffe:0:0/96 is listed as ::fffe:0:0/95.

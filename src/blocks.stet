@@ -122,7 +122,9 @@ pub fn Block.address_count(self) -> Nat {
     else panic("a block is no smaller than one that it covers")
 }
 
-fn Block.covers(self, inner: Block) -> Bool {
+pub fn Block.covers(self, inner: Block) -> Bool {
+  claim result == (@length <= inner.length and @contains(inner.start))
+
   if @start.family != inner.start.family or @length > inner.length { return false }
   for position in 0..@length {
     if @start.bit(position) != inner.start.bit(position) { return false }

@@ -1,6 +1,6 @@
 // Finds the blocks whose assignments differ between two editions of a map.
 import big { Nat }
-import ./blocks { Address, Block, Family }
+import ./blocks { Address, Block, Family, ipv4_mapped }
 import ./maps { Pointer, PrefixMap, Record, leaf_of }
 
 pub data Change { block: Block, was: read Record, now: read Record }
@@ -15,19 +15,18 @@ pub spec fn has_moved(earlier: PrefixMap, later: PrefixMap, address: Address) ->
 
 pub spec fn Change.is_true_of(self, earlier: PrefixMap, later: PrefixMap) -> Bool {
   every address: Address {
-    if @block.contains(address) {
+    if @block.contains(address) and not ipv4_mapped.contains(address) {
       earlier.assignment(address) == @was and later.assignment(address) == @now
     }
   }
 }
 
-// Returns the changes in order of address, with IPv4 first. Each block is as large as it can be,
-// since both of the trees are merged.
+// Returns the changes in order of address, with IPv4 first. Each block is as large as it can be.
 pub fn compare(earlier: PrefixMap, later: PrefixMap) -> List<Change> {
   // A changed address is in exactly one block, and any other address is in none. This leaves out
   // only the IPv6 spellings of IPv4 addresses, which nothing looks up.
   claim every address: Address {
-    if not blocks.ipv4_mapped.contains(address) {
+    if not ipv4_mapped.contains(address) {
       times_listed(result, address) == if has_moved(earlier, later, address) { 1 } else { 0 }
     }
   }
@@ -63,12 +62,30 @@ spec fn Place.decides(self, block: Block) -> Bool {
   }
 }
 
+// Returns the index of the record that the whole block has, if it has just one. Trees are merged,
+// so a node has more, unless the second is only for `ipv4_mapped`, where nothing is looked up.
+fn Place.sole_record(self, block: Block) -> Size? {
+  decreases 128 - block.length
+  claim every address: Address {
+    if result is some(index) and block.contains(address) and not ipv4_mapped.contains(address) {
+      leaf_of(@map.nodes, @pointer, block.length, address) == index
+    }
+  }
+
+  if @pointer is :record(index) { return index }
+  if not block.covers(ipv4_mapped) { return none }
+  inward = ipv4_mapped.start.bit(block.length)
+  :record(outer) = @step(not inward).pointer else return none
+  inner = block.half(inward)
+  if ipv4_mapped.covers(inner) or @step(inward).sole_record(inner) == outer { outer } else { none }
+}
+
 // Walks both trees together, and adds the changes inside one block.
 fn add_changes(edit changes: List<Change>, block: Block, earlier: Place, later: Place) {
   from earlier, later
   proved require earlier.decides(block), later.decides(block)
   claim every address: Address {
-    if not blocks.ipv4_mapped.contains(address) {
+    if not ipv4_mapped.contains(address) {
       is_added = block.contains(address) and has_moved(earlier.map, later.map, address)
       times_listed(changes, address) == times_listed(old changes, address) + Int(is_added)
     }
@@ -79,9 +96,9 @@ fn add_changes(edit changes: List<Change>, block: Block, earlier: Place, later: 
   }
 
   // These addresses were compared in the IPv4 tree.
-  if block == blocks.ipv4_mapped { return }
+  if ipv4_mapped.covers(block) { return }
 
-  if earlier.pointer is :record(was) and later.pointer is :record(now) {
+  if earlier.sole_record(block) is some(was) and later.sole_record(block) is some(now) {
     change = Change { block, was: earlier.map.records[was], now: later.map.records[now] }
     if change.was != change.now { changes.push(change) }
     return

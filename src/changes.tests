@@ -31,6 +31,18 @@ test "IPv4 comes first, and its IPv6 spelling isn't listed again" {
   expect listed([row(0, "::fffe:0:0/95", "fra", "")], [row(0, "::fffe:0:0/96", "fra", "")]) == []
 }
 
+test "what a tree holds for the IPv6 spellings of IPv4 doesn't split a block" {
+  plain: List<Row> = [row(0, "::/0", "fra", "")]
+
+  // This gives ams to nothing but ::ffff:0:0/96, so it assigns just what `plain` does.
+  roundabout = plain + [row(0, "::fffe:0:0/95", "ams", ""), row(0, "::fffe:0:0/96", "fra", "")]
+  expect listed(plain, roundabout) == []
+  expect listed(roundabout, [row(0, "::/0", "lhr", "")]) == ["::/0 fra, lhr,"]
+  expect listed([], roundabout) == ["::/0 , fra,"]
+  expect listed([], [row(0, each("::fffe:0:0/95", "::fffe:0:0/96"), "fra", "")])
+    == ["::fffe:0:0/95 , fra,"]
+}
+
 test "the changes are the model's" (earlier: List<Entry>, later: List<Entry>, world: World) {
   (first, second) = (map_of(earlier, world), map_of(later, world))
   found = compare(first, second).map(change => {

@@ -72,7 +72,7 @@ pub spec fn has_no_repeats(records: [Record]) -> Bool {
 }
 
 // Records and nodes are added in order of address, with each node after its children. So a map
-// depends only on what it assigns, and not on how the lists said it.
+// depends only on what its trees assign, and not on how the lists said it.
 type Builder {
   records: List<Record> = [],
   record_indexes: Map<Record, Size> = Map(),

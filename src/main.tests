@@ -4,6 +4,7 @@ import server/scenarios {
   write_file,
 }
 import ./model { Entry, World }
+import ./wide_model { Line, Lines }
 
 const geo = """
   prefix,site,region
@@ -169,6 +170,55 @@ test "from lists to output, the commands agree with the model" (
       stderr: "{moves.size.with_noun("block", "blocks")} changed: {counts} IPv6 addresses\n",
     }
   })
+}
+
+fn build_wide_edition(name: Str, lines: [Line]) {
+  for list in 0..3 { write_file("{list}.csv", wide_model.list_text(lines, list)) }
+  expect run_command("build -o {name} 0.csv 1.csv 2.csv").exit_code == 0
+}
+
+test "in both families and at any depth, lookups agree with the wide model" (drawn: Lines)
+    with scenarios {
+  lines = wide_model.without_repeats(drawn)
+  var queries = "", answers = "address,site,region\n"
+  for (address, answer) in wide_model.answers(lines) {
+    queries.add("{address}\n")
+    answers.add("{address},{answer}\n")
+  }
+
+  with_tool(() => {
+    build_wide_edition("a.map", lines)
+    expect run_command("lookup a.map", input: queries) == CommandResult { stdout: answers }
+  })
+}
+
+fn expect_wide_diff(earlier: [Line], later: [Line]) {
+  moved = wide_model.changes(earlier, later)
+  var table = "prefix,addresses,old_site,old_region,new_site,new_region\n"
+  for block in moved { table.add("{block.prefix},{block.count},{block.move}\n") }
+  counts = "{wide_model.total(moved, true)} IPv4 and {wide_model.total(moved, false)} IPv6"
+
+  with_tool(() => {
+    build_wide_edition("a.map", earlier)
+    build_wide_edition("b.map", later)
+    expect run_command("diff a.map b.map") == CommandResult {
+      exit_code: if moved.is_empty() { 0 } else { 1 },
+      stdout: table,
+      stderr: "{moved.size.with_noun("block", "blocks")} changed: {counts} addresses\n",
+    }
+  })
+}
+
+// The editions share some lines, as real ones do.
+test "in both families and at any depth, diff agrees with the wide model" (
+  kept: Lines,
+  dropped: Lines,
+  added: Lines,
+) with scenarios {
+  expect_wide_diff(
+    wide_model.without_repeats(dropped + kept),
+    wide_model.without_repeats(added + kept),
+  )
 }
 
 test "a damaged map gives no answers" with scenarios {
