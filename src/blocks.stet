@@ -21,12 +21,54 @@ pub type BadPrefix = malformed | host_bits(meant: Block)
 // ::ffff:0:0/96, whose addresses are another way to write the IPv4 ones.
 pub const ipv4_mapped = Block { start: Address { family: :ipv6, low: 0xffff << 32 }, length: 96 }
 
+// RFC 4291 (2.5.5.2) gives these as 80 zero bits, 16 one bits and then the IPv4 address. Claims use
+// this and not `ipv4_mapped`, so that they'd catch a slip in that.
+pub spec fn Address.is_mapped(self) -> Bool {
+  @family == :ipv6 and @high == 0 and @low / (1 << 32) == 65_535
+}
+
+pub proof fn ipv4_mapped_is_right() {
+  claim every address: Address { ipv4_mapped.contains(address) == address.is_mapped() } by bits
+}
+
+// Whether this is the address that `written` stands for.
+pub spec fn Address.is_meant_by(self, written: addr.Addr) -> Bool {
+  match written {
+    :v4(number) => @family == :ipv4 and @high == number * (1 << 32) and @low == 0
+    :v6(high, low) => if Address { family: :ipv6, high, low }.is_mapped() {
+      @family == :ipv4 and @high == low % (1 << 32) * (1 << 32) and @low == 0
+    } else {
+      @family == :ipv6 and @high == high and @low == low
+    }
+  }
+}
+
 // Reads an IPv4 or IPv6 address. One such as ::ffff:192.0.2.1 is read as IPv4.
-pub fn parse_address(text: [u8]) -> Address? { from_std((try addr.parse(text)).unmapped()) }
+pub fn parse_address(text: [u8]) -> Address? {
+  claim if addr.parse(text) is some(written) {
+    result is some(address) and address.is_meant_by(written) and not address.is_mapped()
+  } else {
+    result is none
+  }
+
+  from_std((try addr.parse(text)).unmapped())
+}
 
 // Reads a prefix such as 10.0.0.0/8, or a single address. One such as ::ffff:10.0.0.0/104 is read
 // as IPv4.
 pub fn parse_block(text: Str) -> Block {
+  claim never panics
+  claim if addr.parse_net(text) is some(net) {
+    written_bits = if net.first is :v4(_) { 32 } else { 128 }
+    succeeds
+      and result.start.is_meant_by(net.first)
+      and result.start.family.bits - result.length == written_bits - net.prefix_length
+  } else {
+    fails
+  }
+
+  claim if succeeds { result.is_standard() }
+
   if addr.parse_net(text) is some(net) { return from_std_net(net) }
   meant = addr.parse_net_masked(text) else fail BadPrefix.malformed
   fail BadPrefix.host_bits(from_std_net(meant))
@@ -40,6 +82,10 @@ fn from_std(address: addr.Addr) -> Address {
 }
 
 fn from_std_net(net: addr.Net) -> Block {
+  claim if addr.is_network_start(net.first, net.prefix_length) { result.is_standard() } by {
+    no_host_bits(net.first, net.prefix_length)
+  }
+
   first = net.first.unmapped()
   length = if first == net.first {
     net.prefix_length
@@ -48,6 +94,15 @@ fn from_std_net(net: addr.Net) -> Block {
   }
 
   Block { start: from_std(first), length }
+}
+
+proof fn no_host_bits(first: addr.Addr, length: Length) {
+  require addr.is_network_start(first, length)
+
+  spec start = from_std(first.unmapped())
+  spec skipped = if first.unmapped() == first { 0 } else { 96 }
+  claim length >= skipped
+  claim every position in length - skipped..128 { not start.bit(position) } by bits
 }
 
 pub Address is Shown {
@@ -101,6 +156,12 @@ pub fn Family.whole_block(self) -> Block {
 pub spec fn Block.contains(self, address: Address) -> Bool {
   address.family == @start.family
     and every position in 0..@length { address.bit(position) == @start.bit(position) }
+}
+
+// Whether this is the one way to write its addresses: it has no bit set after its length, and isn't
+// the IPv6 spelling of an IPv4 block.
+pub spec fn Block.is_standard(self) -> Bool {
+  not @start.is_mapped() and every position in @length..128 { not @start.bit(position) }
 }
 
 // Returns the half of the block whose next bit is `bit`.

@@ -15,7 +15,7 @@ pub spec fn has_moved(earlier: PrefixMap, later: PrefixMap, address: Address) ->
 
 pub spec fn Change.is_true_of(self, earlier: PrefixMap, later: PrefixMap) -> Bool {
   every address: Address {
-    if @block.contains(address) and not ipv4_mapped.contains(address) {
+    if @block.contains(address) and not address.is_mapped() {
       earlier.assignment(address) == @was and later.assignment(address) == @now
     }
   }
@@ -26,7 +26,7 @@ pub fn compare(earlier: PrefixMap, later: PrefixMap) -> List<Change> {
   // A changed address is in exactly one block, and any other address is in none. This leaves out
   // only the IPv6 spellings of IPv4 addresses, which nothing looks up.
   claim every address: Address {
-    if not ipv4_mapped.contains(address) {
+    if not address.is_mapped() {
       times_listed(result, address) == if has_moved(earlier, later, address) { 1 } else { 0 }
     }
   }
@@ -67,11 +67,12 @@ spec fn Place.decides(self, block: Block) -> Bool {
 fn Place.sole_record(self, block: Block) -> Size? {
   decreases 128 - block.length
   claim every address: Address {
-    if result is some(index) and block.contains(address) and not ipv4_mapped.contains(address) {
+    if result is some(index) and block.contains(address) and not address.is_mapped() {
       leaf_of(@map.nodes, @pointer, block.length, address) == index
     }
   }
 
+  proof blocks.ipv4_mapped_is_right()
   if @pointer is :record(index) { return index }
   if not block.covers(ipv4_mapped) { return none }
   inward = ipv4_mapped.start.bit(block.length)
@@ -85,7 +86,7 @@ fn add_changes(edit changes: List<Change>, block: Block, earlier: Place, later: 
   from earlier, later
   proved require earlier.decides(block), later.decides(block)
   claim every address: Address {
-    if not ipv4_mapped.contains(address) {
+    if not address.is_mapped() {
       is_added = block.contains(address) and has_moved(earlier.map, later.map, address)
       times_listed(changes, address) == times_listed(old changes, address) + Int(is_added)
     }
@@ -96,6 +97,7 @@ fn add_changes(edit changes: List<Change>, block: Block, earlier: Place, later: 
   }
 
   // These addresses were compared in the IPv4 tree.
+  proof blocks.ipv4_mapped_is_right()
   if ipv4_mapped.covers(block) { return }
 
   if earlier.sole_record(block) is some(was) and later.sole_record(block) is some(now) {

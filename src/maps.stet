@@ -62,7 +62,8 @@ pub spec fn PrefixMap.is_complete(self) -> Bool {
 }
 
 pub fn PrefixMap.lookup(self, address: Address) -> read Record {
-  proved require @is_complete()
+  // A comparison leaves out the IPv6 spellings of IPv4 addresses, so nobody may be served by one.
+  proved require @is_complete(), not address.is_mapped()
   claim never panics
   claim terminates
   claim @assignment(address) == result
