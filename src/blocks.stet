@@ -175,8 +175,32 @@ pub fn Block.half(self, bit: Bool) -> Block {
   Block { start: @start.with_bit(@length, bit), length: @length + 1 }
 }
 
+// Whether two values are one address. An IPv4 address has only 32 bits that matter.
+pub spec fn Address.is_same(self, other: Address) -> Bool {
+  @family == other.family
+    and every position in 0..@family.bits { @bit(position) == other.bit(position) }
+}
+
+// Lists the block's addresses one by one, so that a claim can count them.
+pub spec fn Block.addresses(self) -> [Address] {
+  decreases 128 - @length
+  claim every address in result { @contains(address) }
+  claim every address: Address {
+    result.count(listed => listed.is_same(address)) == Int(@contains(address))
+  }
+
+  if @length == @start.family.bits { return [@start] }
+  @half(false).addresses() + @half(true).addresses()
+}
+
 // The addresses in `ipv4_mapped` are counted as IPv4, so an IPv6 block around them leaves them out.
+pub spec fn Block.true_count(self) -> Int { @addresses().count(address => not address.is_mapped()) }
+
 pub fn Block.address_count(self) -> Nat {
+  claim never panics
+  claim result.value() == @true_count() by { count_by_length(self) }
+
+  if ipv4_mapped.covers(self) { return Nat.zero() }
   size = Nat.from_u64(1).shl(@start.family.bits - @length)
   if not @covers(ipv4_mapped) { return size }
   size.checked_sub(Nat.from_u64(1 << 32))
@@ -192,4 +216,36 @@ pub fn Block.covers(self, inner: Block) -> Bool {
   }
 
   true
+}
+
+proof fn count_by_length(block: Block) {
+  decreases 128 - block.length
+  claim block.true_count()
+    == if ipv4_mapped.covers(block) {
+      0
+    } else {
+      size = big.power(2, block.start.family.bits - block.length)
+      if block.covers(ipv4_mapped) { size - (1 << 32) } else { size }
+    }
+
+  ipv4_mapped_is_right()
+  if block.length < block.start.family.bits {
+    (zero, one) = (block.half(false), block.half(true))
+    count_by_length(zero)
+    count_by_length(one)
+
+    // These steps keep the search short.
+    prove block.true_count() == zero.true_count() + one.true_count()
+    prove big.power(2, 32) == 1 << 32
+    if ipv4_mapped.covers(block) {
+      prove ipv4_mapped.covers(zero) and ipv4_mapped.covers(one)
+    } else if block.covers(ipv4_mapped) {
+      prove block.length < 96 and zero.covers(ipv4_mapped) != one.covers(ipv4_mapped)
+      prove ipv4_mapped.covers(zero) == (block.length == 95 and zero.covers(ipv4_mapped))
+      prove ipv4_mapped.covers(one) == (block.length == 95 and one.covers(ipv4_mapped))
+    } else {
+      prove not ipv4_mapped.covers(zero) and not ipv4_mapped.covers(one)
+      prove not zero.covers(ipv4_mapped) and not one.covers(ipv4_mapped)
+    }
+  }
 }

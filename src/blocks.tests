@@ -51,4 +51,5 @@ test "the IPv6 spellings of IPv4 addresses aren't counted a second time" {
   expect count("::/0") == "340282366920938463463374607427473244160"  // 2^128 - 2^32
   expect count("::/81") == "140737488355328"  // 2^47, since it ends before them
   expect count("::fffe:0:0/95") == "4294967296" and count("::fffe:0:0/96") == "4294967296"
+  expect ipv4_mapped.address_count().is_zero()
 }

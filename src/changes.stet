@@ -13,6 +13,19 @@ pub spec fn has_moved(earlier: PrefixMap, later: PrefixMap, address: Address) ->
   earlier.assignment(address) != later.assignment(address)
 }
 
+// Goes through the block's addresses one at a time, and counts those that have moved.
+pub spec fn moved_count(earlier: PrefixMap, later: PrefixMap, block: Block) -> Int {
+  block.addresses().count(address => not address.is_mapped() and has_moved(earlier, later, address))
+}
+
+pub spec fn listed_count(changes: [Change], family: Family) -> Int {
+  changes.sum(change => if change.block.start.family == family {
+    change.block.true_count()
+  } else {
+    0
+  })
+}
+
 pub spec fn Change.is_true_of(self, earlier: PrefixMap, later: PrefixMap) -> Bool {
   every address: Address {
     if @block.contains(address) and not address.is_mapped() {
@@ -33,6 +46,11 @@ pub fn compare(earlier: PrefixMap, later: PrefixMap) -> List<Change> {
 
   // Each block shows the records that all of its addresses had and have.
   claim every change in result { change.is_true_of(earlier, later) }
+
+  // Each family's blocks add up to the number of its addresses that changed.
+  claim every family: Family {
+    listed_count(result, family) == moved_count(earlier, later, family.whole_block())
+  }
 
   var changes = List<Change>()
   add_changes(edit changes, Family.ipv4.whole_block(), top(earlier, :ipv4), top(later, :ipv4))
@@ -96,21 +114,37 @@ fn add_changes(edit changes: List<Change>, block: Block, earlier: Place, later: 
     every change in changes { change.is_true_of(earlier.map, later.map) }
   }
 
+  claim every family: Family {
+    added = if family == block.start.family {
+      moved_count(earlier.map, later.map, block)
+    } else {
+      0
+    }
+
+    listed_count(changes, family) == listed_count(old changes, family) + added
+  }
+
   // These addresses were compared in the IPv4 tree.
   proof blocks.ipv4_mapped_is_right()
   if ipv4_mapped.covers(block) { return }
 
   if earlier.sole_record(block) is some(was) and later.sole_record(block) is some(now) {
     change = Change { block, was: earlier.map.records[was], now: later.map.records[now] }
+    prove moved_count(earlier.map, later.map, block)
+      == if change.was != change.now { block.true_count() } else { 0 }
     if change.was != change.now { changes.push(change) }
     return
   }
 
-  add_changes(edit changes, block.half(false), earlier.step(false), later.step(false))
-  add_changes(edit changes, block.half(true), earlier.step(true), later.step(true))
+  (zero, one) = (block.half(false), block.half(true))
+  prove block.addresses() == zero.addresses() + one.addresses()
+  add_changes(edit changes, zero, earlier.step(false), later.step(false))
+  add_changes(edit changes, one, earlier.step(true), later.step(true))
 }
 
 pub fn address_count(changes: [Change], family: Family) -> Nat {
+  claim result.value() == listed_count(changes, family)
+
   var total = Nat.zero()
   for change in changes {
     if change.block.start.family == family { total = total.add(change.block.address_count()) }
