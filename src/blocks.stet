@@ -149,6 +149,7 @@ fn with_word_bit(word: u64, shift: Int, bit: Bool) -> u64 {
 
 pub fn Family.whole_block(self) -> Block {
   claim every address: Address { result.contains(address) == (address.family == self) }
+  claim result.has_no_host_bits()
 
   Block { start: Address { family: self }, length: 0 }
 }
@@ -158,16 +159,18 @@ pub spec fn Block.contains(self, address: Address) -> Bool {
     and every position in 0..@length { address.bit(position) == @start.bit(position) }
 }
 
-// Whether this is the one way to write its addresses: it has no bit set after its length, and isn't
-// the IPv6 spelling of an IPv4 block.
-pub spec fn Block.is_standard(self) -> Bool {
-  not @start.is_mapped() and every position in @length..128 { not @start.bit(position) }
+pub spec fn Block.has_no_host_bits(self) -> Bool {
+  every position in @length..128 { not @start.bit(position) }
 }
+
+// Whether this is the one way to write its addresses.
+pub spec fn Block.is_standard(self) -> Bool { @has_no_host_bits() and not @start.is_mapped() }
 
 // Returns the half of the block whose next bit is `bit`.
 pub fn Block.half(self, bit: Bool) -> Block {
   require @length < @start.family.bits
   claim result.length == @length + 1 and result.start.family == @start.family
+  claim if @has_no_host_bits() { result.has_no_host_bits() }
   claim every address: Address {
     result.contains(address) == (@contains(address) and address.bit(@length) == bit)
   }
@@ -216,6 +219,14 @@ pub fn Block.covers(self, inner: Block) -> Bool {
   }
 
   true
+}
+
+pub proof fn mapped_start_is_covered(block: Block) {
+  require block.has_no_host_bits()
+  claim if block.start.is_mapped() { ipv4_mapped.covers(block) }
+
+  ipv4_mapped_is_right()
+  prove ipv4_mapped.start.bit(95)
 }
 
 proof fn count_by_length(block: Block) {

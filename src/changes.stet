@@ -26,8 +26,14 @@ pub spec fn listed_count(changes: [Change], family: Family) -> Int {
   })
 }
 
+pub spec fn has_anyone_moved(earlier: PrefixMap, later: PrefixMap) -> Bool {
+  any address: Address {
+    not address.is_mapped() and has_moved(earlier, later, address)
+  }
+}
+
 pub spec fn Change.is_true_of(self, earlier: PrefixMap, later: PrefixMap) -> Bool {
-  every address: Address {
+  @block.is_standard() and @was != @now and every address: Address {
     if @block.contains(address) and not address.is_mapped() {
       earlier.assignment(address) == @was and later.assignment(address) == @now
     }
@@ -44,7 +50,8 @@ pub fn compare(earlier: PrefixMap, later: PrefixMap) -> List<Change> {
     }
   }
 
-  // Each block shows the records that all of its addresses had and have.
+  // Each block is written in its standard form, and shows the two different records that all of its
+  // addresses had and have.
   claim every change in result { change.is_true_of(earlier, later) }
 
   // Each family's blocks add up to the number of its addresses that changed.
@@ -102,7 +109,7 @@ fn Place.sole_record(self, block: Block) -> Size? {
 // Walks both trees together, and adds the changes inside one block.
 fn add_changes(edit changes: List<Change>, block: Block, earlier: Place, later: Place) {
   from earlier, later
-  proved require earlier.decides(block), later.decides(block)
+  proved require earlier.decides(block), later.decides(block), block.has_no_host_bits()
   claim every address: Address {
     if not address.is_mapped() {
       is_added = block.contains(address) and has_moved(earlier.map, later.map, address)
@@ -127,11 +134,15 @@ fn add_changes(edit changes: List<Change>, block: Block, earlier: Place, later: 
   // These addresses were compared in the IPv4 tree.
   proof blocks.ipv4_mapped_is_right()
   if ipv4_mapped.covers(block) { return }
+  proof blocks.mapped_start_is_covered(block)
 
   if earlier.sole_record(block) is some(was) and later.sole_record(block) is some(now) {
     change = Change { block, was: earlier.map.records[was], now: later.map.records[now] }
     prove moved_count(earlier.map, later.map, block)
       == if change.was != change.now { block.true_count() } else { 0 }
+
+    // This step keeps the search short.
+    prove if change.was != change.now { change.is_true_of(earlier.map, later.map) }
     if change.was != change.now { changes.push(change) }
     return
   }

@@ -2,8 +2,8 @@
 import cli
 import io
 import system
-import ./blocks
-import ./changes
+import ./blocks { Family }
+import ./changes { Change }
 import ./compiler { Row }
 import ./lists
 import ./map_files
@@ -101,6 +101,11 @@ fn load(file: cli.File) -> PrefixMap {
 fn lookup(map: PrefixMap, arguments: [Text]) -> u8 {
   proved require map.is_complete()
 
+  // Each answer is the map's record for the address that it's printed beside.
+  claim before output.lookup_line(query, record) {
+    blocks.parse_address(query) is some(address) and map.assignment(address) == record
+  }
+
   var exit_code: u8 = 0
   io.with_stdout(print => {
     print(output.lookup_header)
@@ -133,14 +138,40 @@ fn validate(file: cli.File) -> u8 {
 
 // The summary goes to standard error, so that the output is only CSV.
 fn diff(earlier: PrefixMap, later: PrefixMap) -> u8 {
+  // It prints a line for each block that's found, and nothing else.
+  claim if succeeds {
+    io.printed()
+      == output.diff_header + changes.compare(earlier, later).flat_map(output.change_text)
+  }
+
+  // The totals are the numbers of addresses that moved.
+  claim before io.print_error(summary) {
+    summary.ends_with(
+      ": " + output.totals_text(
+        changes.moved_count(earlier, later, Family.ipv4.whole_block()),
+        changes.moved_count(earlier, later, Family.ipv6.whole_block()),
+      )
+    )
+  }
+
+  claim if succeeds { result == Int(changes.has_anyone_moved(earlier, later)) }
+
   found = changes.compare(earlier, later)
+  prove if found.first() is some(change) { changes.has_moved(earlier, later, change.block.start) }
+  print_changes(found)
+  io.print_error(output.diff_summary(found))
+  if found.is_empty() { 0 } else { exit_no }
+}
+
+fn print_changes(found: [Change]) {
+  claim if succeeds {
+    io.printed() == output.diff_header + found.flat_map(output.change_text)
+  }
+
   io.with_stdout(print => {
     print(output.diff_header)
     for change in found { print(output.diff_line(change)) }
   })
-
-  io.print_error(output.diff_summary(found))
-  if found.is_empty() { 0 } else { exit_no }
 }
 
 fn describe(map: PrefixMap, file_size: Size) -> Text {

@@ -1,19 +1,33 @@
 // Writes what the lookup and diff commands print.
 import csv
-import ./blocks { Family }
 import ./changes { Change }
 import ./maps { Record }
+
+spec fn cell(text: Str) -> [u8] { csv.format_cell(text, false, ',') }
+
+spec fn fields_text(record: Record) -> [u8] {
+  cell(record.site else "") + "," + cell(record.region else "")
+}
 
 pub const lookup_header = "address,site,region\n"
 
 // The address is repeated as it was typed, so that a script can match answers to its questions.
 pub fn lookup_line(address: Str, record: Record) -> Text {
+  claim result == cell(address) + "," + fields_text(record) + "\n"
+
   csv_line([address, record.site else "", record.region else ""])
 }
 
 pub const diff_header = "prefix,addresses,old_site,old_region,new_site,new_region\n"
 
+pub spec fn change_text(change: Change) -> [u8] {
+  block = cell("{change.block}") + "," + signed_decimal(change.block.true_count())
+  block + "," + fields_text(change.was) + "," + fields_text(change.now) + "\n"
+}
+
 pub fn diff_line(change: Change) -> Text {
+  claim result == change_text(change)
+
   csv_line([
     "{change.block}",
     change.block.address_count().decimal(),
@@ -24,9 +38,19 @@ pub fn diff_line(change: Change) -> Text {
   ])
 }
 
+pub spec fn totals_text(ipv4: Int, ipv6: Int) -> [u8] {
+  signed_decimal(ipv4) + " IPv4 and " + signed_decimal(ipv6) + " IPv6 addresses"
+}
+
 pub fn diff_summary(found: [Change]) -> Text {
-  counts = Family.all.map(family => "{changes.address_count(found, family)} {family.title}")
-  "{found.size.with_noun("block", "blocks")} changed: {counts.join(" and ")} addresses"
+  claim result
+    == found.size.with_noun("block", "blocks")
+      + " changed: "
+      + totals_text(changes.listed_count(found, :ipv4), changes.listed_count(found, :ipv6))
+
+  ipv4 = changes.address_count(found, :ipv4).decimal()
+  ipv6 = changes.address_count(found, :ipv6).decimal()
+  "{found.size.with_noun("block", "blocks")} changed: {ipv4} IPv4 and {ipv6} IPv6 addresses"
 }
 
 fn csv_line(cells: [Text]) -> Text {
