@@ -42,6 +42,11 @@ pub spec fn Change.is_true_of(self, earlier: PrefixMap, later: PrefixMap) -> Boo
 
 // Returns the changes in order of address, with IPv4 first. Each block is as large as it can be.
 pub fn compare(earlier: PrefixMap, later: PrefixMap) -> List<Change> {
+  // The recursion stops at 128 levels.
+  proved require earlier.is_complete(), later.is_complete()
+  claim never panics except ["deep recursion"]
+  claim terminates
+
   // A changed address is in exactly one block, and any other address is in none. This leaves out
   // only the IPv6 spellings of IPv4 addresses, which nothing looks up.
   claim every address: Address {
@@ -87,10 +92,27 @@ spec fn Place.decides(self, block: Block) -> Bool {
   }
 }
 
+// Whether each address in the block reaches a record from here.
+spec fn Place.is_sound(self, block: Block) -> Bool {
+  every address: Address {
+    if block.contains(address) {
+      leaf_of(@map.nodes, @pointer, block.length, address) is some(index)
+        and 0 <= index < @map.records.size
+    }
+  }
+}
+
 // Returns the index of the record that the whole block has, if it has just one. Trees are merged,
 // so a node has more, unless the second is only for `ipv4_mapped`, where nothing is looked up.
 fn Place.sole_record(self, block: Block) -> Size? {
   decreases 128 - block.length
+  proved require @is_sound(block), not ipv4_mapped.covers(block)
+  claim never panics except ["deep recursion"]
+  claim if result is some(index) { index < @map.records.size }
+  claim if result is none {
+    @pointer is :node(index) and index < @map.nodes.size and block.length < block.start.family.bits
+  }
+
   claim every address: Address {
     if result is some(index) and block.contains(address) and not address.is_mapped() {
       leaf_of(@map.nodes, @pointer, block.length, address) == index
@@ -98,10 +120,13 @@ fn Place.sole_record(self, block: Block) -> Size? {
   }
 
   proof blocks.ipv4_mapped_is_right()
+  prove block.contains(block.start)
   if @pointer is :record(index) { return index }
   if not block.covers(ipv4_mapped) { return none }
   inward = ipv4_mapped.start.bit(block.length)
   :record(outer) = @step(not inward).pointer else return none
+  prove block.half(not inward).contains(block.half(not inward).start)
+  prove leaf_of(@map.nodes, @pointer, block.length, block.half(not inward).start) == outer
   inner = block.half(inward)
   if ipv4_mapped.covers(inner) or @step(inward).sole_record(inner) == outer { outer } else { none }
 }
@@ -109,6 +134,8 @@ fn Place.sole_record(self, block: Block) -> Size? {
 // Walks both trees together, and adds the changes inside one block.
 fn add_changes(edit changes: List<Change>, block: Block, earlier: Place, later: Place) {
   from earlier, later
+  decreases 128 - block.length
+  proved require earlier.map.is_complete(), later.map.is_complete()
   proved require earlier.decides(block), later.decides(block), block.has_no_host_bits()
   claim every address: Address {
     if not address.is_mapped() {
@@ -135,6 +162,7 @@ fn add_changes(edit changes: List<Change>, block: Block, earlier: Place, later: 
   proof blocks.ipv4_mapped_is_right()
   if ipv4_mapped.covers(block) { return }
   proof blocks.mapped_start_is_covered(block)
+  prove earlier.is_sound(block) and later.is_sound(block)
 
   if earlier.sole_record(block) is some(was) and later.sole_record(block) is some(now) {
     change = Change { block, was: earlier.map.records[was], now: later.map.records[now] }

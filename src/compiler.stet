@@ -52,10 +52,7 @@ pub fn compile(rows: [Row]) -> PrefixMap {
   }
 
   // No record is stored twice, and identical neighbors are always merged.
-  claim has_no_repeats(result.records)
-  claim every node in result.nodes {
-    if node.zero is :record(left) and node.one is :record(right) { left != right }
-  }
+  claim result.is_compact()
 
   var builder = Builder {}
   ipv4 = builder.add_family(:ipv4, rows)
@@ -63,12 +60,6 @@ pub fn compile(rows: [Row]) -> PrefixMap {
   ipv6 = builder.add_family(:ipv6, rows)
   proof stays_decided(after_ipv4, builder, ipv4, Family.ipv4.whole_block(), rows)
   PrefixMap { records: take builder.records, nodes: take builder.nodes, ipv4, ipv6 }
-}
-
-pub spec fn has_no_repeats(records: [Record]) -> Bool {
-  every i in 0..records.size {
-    every j in 0..i { records[i] != records[j] }
-  }
 }
 
 // Records and nodes are added in order of address, with each node after its children. So a map

@@ -138,6 +138,8 @@ fn validate(file: cli.File) -> u8 {
 
 // The summary goes to standard error, so that the output is only CSV.
 fn diff(earlier: PrefixMap, later: PrefixMap) -> u8 {
+  proved require earlier.is_complete(), later.is_complete()
+
   // It prints a line for each block that's found, and nothing else.
   claim if succeeds {
     io.printed()

@@ -98,7 +98,7 @@ pub fn decode(file: [u8]) -> PrefixMap fails Damage {
   // The only recursion is the walk of a tree, which stops at 128 levels.
   claim never panics except ["deep recursion"]
   claim terminates
-  claim if succeeds { result.is_complete() }
+  claim if succeeds { result.is_complete() and result.is_compact() }
 
   if not file.starts_with(magic) { fail :not_a_map }
   if file.size < header_size + checksum_size { fail :bad_checksum }

@@ -61,6 +61,19 @@ pub spec fn PrefixMap.is_complete(self) -> Bool {
   every address: Address { @assignment(address) is not none }
 }
 
+pub spec fn has_no_repeats(records: [Record]) -> Bool {
+  every i in 0..records.size {
+    every j in 0..i { records[i] != records[j] }
+  }
+}
+
+// No record is stored twice, and no node has the same record on both sides.
+pub spec fn PrefixMap.is_compact(self) -> Bool {
+  has_no_repeats(@records) and every node in @nodes {
+    if node.zero is :record(left) and node.one is :record(right) { left != right }
+  }
+}
+
 pub fn PrefixMap.lookup(self, address: Address) -> read Record {
   // A comparison leaves out the IPv6 spellings of IPv4 addresses, so nobody may be served by one.
   proved require @is_complete(), not address.is_mapped()

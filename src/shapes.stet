@@ -28,7 +28,7 @@ pub Flaw is Shown {
 }
 
 pub fn check(map: PrefixMap) fails Flaw {
-  claim if succeeds { map.is_complete() }
+  claim if succeeds { map.is_complete() and map.is_compact() }
 
   var seen = Seen {}
   seen.walk(map, map.ipv4, :ipv4, 0)
@@ -38,6 +38,9 @@ pub fn check(map: PrefixMap) fails Flaw {
 
   var distinct = Set<Record>()
   for index, record in map.records {
+    invariant maps.has_no_repeats(map.records[..index])
+    invariant every earlier in map.records[..index] { distinct.has(earlier) }
+
     if distinct.has(record) { fail :repeated_record(index) }
     distinct.add(record)
   }
@@ -55,6 +58,12 @@ fn Seen.walk(edit self, map: PrefixMap, pointer: Pointer, family: Family, depth:
       if address.family == family {
         leaf_of(map.nodes, pointer, depth, address) is some(index) and 0 <= index < map.records.size
       }
+    }
+  }
+
+  claim if succeeds {
+    every index in old @nodes..@nodes {
+      map.nodes.get(index) is some(node) and not node.could_merge()
     }
   }
 
