@@ -2,6 +2,7 @@
 import crc
 import cursor
 import cursor/bits
+import ./layout
 import ./maps { Name, Node, Pointer, PrefixMap, Record }
 import ./shapes
 
@@ -51,6 +52,7 @@ pub fn pointer_width(record_count: Size, node_count: Size) -> Width {
 // Reads the bytes back before it returns them, so that a bug can't ship a wrong file.
 pub fn encode_checked(map: PrefixMap) -> List<u8> {
   claim decode(result) == map
+  claim layout.is_file_of(result, map)
 
   file = encode(map)
   read_back = decode(file) catch damage { panic("a compiled map's file is invalid: {damage}") }
@@ -59,13 +61,24 @@ pub fn encode_checked(map: PrefixMap) -> List<u8> {
 }
 
 fn encode(map: PrefixMap) -> List<u8> {
-  width = pointer_width(map.records.size, map.nodes.size)
-  var header = copy magic.bytes
-  header.extend([version, u8(width)])
-  header.put_be64(u64(map.records.size))
-  header.put_be64(u64(map.nodes.size))
+  claim layout.is_narrowest(result[7], map.records.size + map.nodes.size - 1)
 
-  var writer = bits.Writer.append_to(header)
+  width = pointer_width(map.records.size, map.nodes.size)
+  var file = copy magic.bytes
+  file.extend([version, u8(width)])
+  file.put_be64(u64(map.records.size))
+  file.put_be64(u64(map.nodes.size))
+  file.extend(pack_pointers(map, width))
+  for record in map.records {
+    file.extend("{record.site else ""}\u{0}{record.region else ""}\u{0}")
+  }
+
+  file.put_be32(crc.crc32(0, file))
+  file
+}
+
+fn pack_pointers(map: PrefixMap, width: Width) -> List<u8> {
+  var writer = bits.Writer.new()
   put_pointer(edit writer, map.ipv4, map.records.size, width)
   put_pointer(edit writer, map.ipv6, map.records.size, width)
   for node in map.nodes {
@@ -73,13 +86,7 @@ fn encode(map: PrefixMap) -> List<u8> {
     put_pointer(edit writer, node.one, map.records.size, width)
   }
 
-  var file = writer.finish()
-  for record in map.records {
-    file.extend("{record.site else ""}\u{0}{record.region else ""}\u{0}")
-  }
-
-  file.put_be32(crc.crc32(0, file))
-  file
+  writer.finish()
 }
 
 fn put_pointer(edit writer: bits.Writer, pointer: Pointer, record_count: Size, width: Width) {
@@ -99,6 +106,7 @@ pub fn decode(file: [u8]) -> PrefixMap fails Damage {
   claim never panics except ["deep recursion"]
   claim terminates
   claim if succeeds { result.is_complete() and result.is_compact() }
+  claim if succeeds { layout.is_file_of(file, result) }
 
   if not file.starts_with(magic) { fail :not_a_map }
   if file.size < header_size + checksum_size { fail :bad_checksum }
@@ -113,6 +121,8 @@ pub fn decode(file: [u8]) -> PrefixMap fails Damage {
 
 // The lists only grow as bytes are read, so a false count can't reserve memory.
 fn read_contents(contents: [u8]) -> PrefixMap {
+  claim if succeeds { layout.is_contents_of(contents, result) }
+
   var input = cursor.new(contents)
   stored_width = input.u8()
   record_count = Size.of(input.be64()) else fail Damage.wrong_size
@@ -121,27 +131,43 @@ fn read_contents(contents: [u8]) -> PrefixMap {
   if stored_width != width { fail Damage.wrong_width(stored_width, width) }
 
   pointers_size = ((2 * node_count + 2) * width).ceil_div(8)
-  var pointers = bits.reader(input.bytes(pointers_size))
+  packed = input.bytes(pointers_size)
+  var pointers = bits.reader(packed)
   ipv4 = read_pointer(edit pointers, record_count, width)
   ipv6 = read_pointer(edit pointers, record_count, width)
   var nodes = List<Node>()
-  for _ in 0..node_count {
+  for done in 0..node_count {
+    invariant nodes.size == done and pointers.position == (2 + 2 * done) * width
+    invariant every index, node in nodes {
+      layout.is_node_at(packed, width, index, node, record_count)
+    }
+
     zero = read_pointer(edit pointers, record_count, width)
     one = read_pointer(edit pointers, record_count, width)
     nodes.push(Node { zero, one })
   }
 
-  if pointers.align() != 0 { fail Damage.bad_padding }
+  if pointers.unsigned(pointers.remaining()) != 0 { fail Damage.bad_padding }
 
-  var records = List<Record>()
-  for _ in 0..record_count {
+  PrefixMap { records: read_records(input.rest, record_count), nodes, ipv4, ipv6 }
+}
+
+fn read_records(bytes: [u8], count: Size) -> List<Record> {
+  claim if succeeds {
+    result.size == count and bytes == result.flat_map(layout.record_bytes)
+  }
+
+  var input = cursor.new(bytes), records = List<Record>()
+  for done in 0..count {
+    invariant records.size == done and bytes == records.flat_map(layout.record_bytes) + input.rest
+
     site = read_name(edit input)
     region = read_name(edit input)
     records.push(Record { site, region })
   }
 
   if not input.is_at_end() { fail Damage.wrong_size }
-  PrefixMap { records, nodes, ipv4, ipv6 }
+  records
 }
 
 fn read_pointer(edit pointers: bits.Reader, record_count: Size, width: Width) -> Pointer {
@@ -151,6 +177,8 @@ fn read_pointer(edit pointers: bits.Reader, record_count: Size, width: Width) ->
 }
 
 fn read_name(edit input: cursor.Cursor) -> Name? {
+  claim if succeeds { old input.rest == layout.name_bytes(result) + input.rest }
+
   text = input.bytes_until(0).utf8() else fail Damage.bad_name
   if text.is_empty() { return none }
   name = Name.of(text) else fail Damage.bad_name
