@@ -166,6 +166,26 @@ pub spec fn Block.has_no_host_bits(self) -> Bool {
 // Whether this is the one way to write its addresses.
 pub spec fn Block.is_standard(self) -> Bool { @has_no_host_bits() and not @start.is_mapped() }
 
+// Whether two blocks have the same addresses.
+pub spec fn Block.is_same(self, other: Block) -> Bool {
+  @length == other.length and @contains(other.start)
+}
+
+pub proof fn has_one_spelling(first: Block, second: Block) {
+  require first.has_no_host_bits(), second.has_no_host_bits(), first.is_same(second)
+  claim first == second
+
+  prove every position in 0..128 { first.start.bit(position) == second.start.bit(position) }
+
+  same_bits(first.start, second.start)
+}
+
+proof fn same_bits(first: Address, second: Address) {
+  claim if every position in 0..128 { first.bit(position) == second.bit(position) } {
+    first.high == second.high and first.low == second.low
+  } by bits
+}
+
 // Returns the half of the block whose next bit is `bit`.
 pub fn Block.half(self, bit: Bool) -> Block {
   require @length < @start.family.bits

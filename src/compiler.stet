@@ -32,7 +32,35 @@ pub spec fn follows_rows(rows: [Row], address: Address, record: Record) -> Bool 
   is_winner(rows, :site, address, record.site) and is_winner(rows, :region, address, record.region)
 }
 
+// Whether the rule can rank every two rows that share an address.
+pub spec fn has_no_ties(rows: [Row]) -> Bool {
+  every first in rows {
+    every second in rows {
+      if first.list == second.list and first.block.is_same(second.block) {
+        first.record == second.record
+      }
+    }
+  }
+}
+
+// Without ties, the rule leaves no choice, so the order of the rows can't matter.
+pub proof fn has_one_answer(
+  rows: [Row],
+  reordered: [Row],
+  address: Address,
+  record: Record,
+  other: Record,
+) {
+  require has_no_ties(rows),
+    every row in reordered { rows.has(row) },
+    every row in rows { reordered.has(row) }
+  require follows_rows(rows, address, record), follows_rows(reordered, address, other)
+  claim record == other
+}
+
 pub fn compile(rows: [Row]) -> PrefixMap {
+  proved require has_no_ties(rows)
+
   // Every address has a record, and each of its fields is the winner's.
   claim every address: Address {
     result.assignment(address) is some(record) and follows_rows(rows, address, record)

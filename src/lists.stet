@@ -35,8 +35,15 @@ pub BadList is Shown {
   }
 }
 
+// Whether these rows all belong to the list, with their blocks in standard form and no ties.
+pub spec fn are_rows_of(rows: [Row], list: Int) -> Bool {
+  compiler.has_no_ties(rows) and every row in rows { row.list == list and row.block.is_standard() }
+}
+
 // Returns one row for each prefix, so the order of a list's lines never matters.
 pub fn parse(text: Str, list: Size) -> List<Row> fails BadList {
+  claim if succeeds { are_rows_of(result, list) }
+
   read_rows(text, list) catch csv.ParseError(e) {
     fail BadList { line: e.line, problem: :bad_csv(e.kind) }
   }
@@ -49,10 +56,10 @@ fn read_rows(text: Str, list: Size) -> List<Row> {
 
   var contents = Contents {}
   while reader.next() {
-    contents.add_line(reader) catch problem { fail BadList { line: reader.line, problem } }
+    contents.add(read_line(reader)) catch problem { fail BadList { line: reader.line, problem } }
   }
 
-  contents.by_block.map((block, record) => Row { list, block, record })
+  contents.rows(list)
 }
 
 // An unknown column is refused, or a misspelled one would silently lose a whole field.
@@ -63,15 +70,80 @@ fn check_header(names: [Text]) fails Problem {
   }
 }
 
+data Line { block: Block, record: Record }
+
+// What a list has said so far. Each block has every name that one of its lines gave, and no other.
 type Contents {
   by_block: Map<Block, Frozen<Record>> = Map(),
   shared_records: Map<Record, Frozen<Record>> = Map(),
+  lines: ProofOnly<List<Line>> = proof_only([]),
+}
+  claim every record, shared in @shared_records { shared.value == record }
+  claim every block, _ in @by_block { block.is_standard() }
+  claim every line in @lines {
+    @by_block.get(line.block) is some(record) and every field: Field {
+      line.record.get(field) is none or line.record.get(field) == record.get(field)
+    }
+  }
+  claim every block, record in @by_block {
+    every field: Field {
+      any line in @lines {
+        line.block == block and line.record.get(field) == record.get(field)
+      }
+    }
+  }
+
+// The same lines, in any order and with any repeats, give each block the same record.
+pub proof fn order_never_matters(first: Contents, second: Contents) {
+  require every line in first.lines { second.lines.has(line) }
+  require every line in second.lines { first.lines.has(line) }
+  claim every block: Block { first.by_block.get(block) == second.by_block.get(block) }
 }
 
-fn Contents.add_line(edit self, reader: csv.Reader) fails Problem {
+fn Contents.rows(self, list: Size) -> List<Row> {
+  claim are_rows_of(result, list)
+  claim every row in result { @by_block.get(row.block) == row.record }
+  claim every block, record in @by_block { result.has(Row { list, block, record }) }
+
+  rows = @by_block.map((block, record) => Row { list, block, record })
+  prove every first in rows {
+    every second in rows {
+      if first.block.is_same(second.block) { first.block == second.block }
+    }
+  } by {
+    blocks.has_one_spelling(first.block, second.block)
+  }
+
+  rows
+}
+
+fn read_line(reader: csv.Reader) -> Line fails Problem {
+  claim if succeeds { result.block.is_standard() }
+
   prefix = unicode.trim(reader.get("prefix") else panic("the header has a prefix column"))
   block = blocks.parse_block(prefix) catch e { fail :bad_prefix(prefix, e) }
-  var record = Record { site: read_name(reader, :site), region: read_name(reader, :region) }
+  Line {
+    block,
+    record: Record { site: read_name(reader, :site), region: read_name(reader, :region) },
+  }
+}
+
+spec fn Line.contradicts(self, other: Line) -> Bool {
+  @block == other.block and any field: Field {
+    @record.get(field) is some(name) and other.record.get(field) is some(rival) and name != rival
+  }
+}
+
+fn Contents.add(edit self, line: Line) fails Problem {
+  proved require line.block.is_standard()
+
+  // A line is refused just when it contradicts another, so that doesn't depend on their order
+  // either.
+  claim fails == any earlier in old @lines { line.contradicts(earlier) }
+  claim if succeeds { @lines == old @lines + [line] }
+
+  block = line.block
+  var record = line.record
   if @by_block.get(block) is some(earlier) {
     record = Record {
       site: combine(block, :site, earlier.value, record),
@@ -80,6 +152,7 @@ fn Contents.add_line(edit self, reader: csv.Reader) fails Problem {
   }
 
   @by_block[block] = @shared_records.get_or_insert_by(record, () => Frozen.of(record))
+  @lines = proof_only(@lines + [line])
 }
 
 // A column that the list doesn't have is the same as a blank cell.

@@ -1,4 +1,6 @@
-import ./samples { row }
+import random
+import ./samples { address, row, text_of }
+import ./wide_model { Lines }
 
 fn refusal(text: Str) -> Text {
   _ = parse(text, 0) catch e { return "{e}" }
@@ -31,6 +33,32 @@ test "a list can't contradict itself, however the prefix is spelled" {
     == `line 4: 10.0.0.0/8 has the site "ams" here, but "fra" earlier in this list`
   expect refusal("prefix,site,region\n::/0,,eu\n::/0,fra,\n0::/0,fra,us\n")
     == `line 4: ::/0 has the region "us" here, but "eu" earlier in this list`
+}
+
+test "the order of a list's lines changes neither its map nor whether it's refused" (
+  drawn: Lines,
+  seed: u64,
+) {
+  // Each line is cut in two, so that every block has lines to combine.
+  var lines = drawn.flat_map(line => [
+    wide_model.Line { ..line, list: 0, site: :blank },
+    wide_model.Line { ..line, list: 0, region: :blank },
+  ])
+
+  text = wide_model.list_text(lines, 0)
+  var rng = random.new(seed)
+  rng.shuffle(edit lines)
+  shuffled = wide_model.list_text(lines, 0)
+  if wide_model.has_conflict(lines) {
+    expect parse(each(text, shuffled), 0) fails BadList { problem: :conflict(_, _, _, _), .. }
+    return
+  }
+
+  map = compiler.compile(parse(text, 0))
+  expect compiler.compile(parse(shuffled, 0)) == map
+  for (query, answer) in wide_model.answers(lines) {
+    expect text_of(map.lookup(address(query))) == answer
+  }
 }
 
 test "a list needs a header with only known columns" {

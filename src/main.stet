@@ -81,8 +81,12 @@ fn build(list_files: [cli.File], out: cli.File) -> u8 {
 }
 
 fn read_lists(files: [cli.File]) -> List<Row> {
+  claim if succeeds { compiler.has_no_ties(result) }
+
   var rows = List<Row>()
   for list, file in files {
+    invariant compiler.has_no_ties(rows) and every row in rows { row.list < list }
+
     text = io.read_text(file.path())
     rows.append(lists.parse(text, list) catch e { fail Trouble { message: "{file.text()}: {e}" } })
   }

@@ -87,6 +87,19 @@ pub fn without_repeats(lines: [Line]) -> List<Line> {
   kept
 }
 
+// Whether a list gives one field of one block two different names.
+pub fn has_conflict(lines: [Line]) -> Bool {
+  lines.any(line => lines.any(other => {
+    (clash(line.site, other.site) or clash(line.region, other.region))
+      and line.list == other.list
+      and line.block() == other.block()
+  }))
+}
+
+fn clash(first: Cell, second: Cell) -> Bool {
+  first != :blank and second != :blank and first != second
+}
+
 pub fn list_text(lines: [Line], list: ListNumber) -> Text {
   var text = "prefix,site,region\n"
   for line in lines.filter(line => line.list == list) {
