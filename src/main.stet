@@ -5,6 +5,7 @@ import system
 import ./blocks { Family }
 import ./changes { Change }
 import ./compiler { Row }
+import ./layout
 import ./lists
 import ./map_files
 import ./maps { PrefixMap }
@@ -37,8 +38,17 @@ type Trouble { message: Text }
 // The only write is an atomic save, of bytes that have been read back and checked.
 claim never uses files except [io.is_same_file, io.read, io.read_text, io.save]
 
-claim before io.save(_, saved, _) {
-  any map_files.encode_checked(_) returned bytes { saved == bytes }
+// Only a build saves. It saves the map of the lists that were named, to the path that was named.
+claim before io.save(path, saved, _) {
+  any cli.read<Command>(_, _, _, _, _) returned command {
+    command is :build(named, options)
+      and path == options.out.path()
+      and any read_lists(files) returned rows {
+        files == named and any map_files.encode_checked(map) returned bytes {
+          map == compiler.compile(rows) and saved == bytes and layout.is_file_of(saved, map)
+        }
+      }
+  }
 }
 
 fn main() -> u8 {
@@ -65,6 +75,17 @@ fn report(exit_code: u8, message: Str) -> u8 {
 }
 
 fn build(list_files: [cli.File], out: cli.File) -> u8 {
+  // It never saves over one of the lists, and it doesn't report success without having saved.
+  claim before io.save(path, _, _) {
+    every file in list_files {
+      any io.is_same_file(list, output) returned is_same {
+        list == file.path() and output == path and not is_same
+      }
+    }
+  }
+
+  claim if succeeds { io.save returned _ }
+
   for file in list_files {
     if io.is_same_file(file.path(), out.path()) {
       fail Trouble { message: "{out.text()} is one of the lists, so it can't be the output" }
@@ -81,11 +102,34 @@ fn build(list_files: [cli.File], out: cli.File) -> u8 {
 }
 
 fn read_lists(files: [cli.File]) -> List<Row> {
+  // Each file's rows have its place among the arguments as their priority, and there are no others.
+  claim if succeeds {
+    every list, file in files {
+      any io.read_text(path, _) returned text {
+        path == file.path()
+          and lists.parse(text, list) returns parsed
+          and result.filter(row => row.list == list) == parsed
+      }
+    }
+  }
+
+  claim if succeeds {
+    every row in result { row.list < files.size and row.block.is_standard() }
+  }
+
   claim if succeeds { compiler.has_no_ties(result) }
 
   var rows = List<Row>()
   for list, file in files {
-    invariant compiler.has_no_ties(rows) and every row in rows { row.list < list }
+    invariant compiler.has_no_ties(rows)
+      and every row in rows { row.list < list and row.block.is_standard() }
+    invariant every done in 0..list {
+      any io.read_text(path, _) returned text {
+        path == files[done].path()
+          and lists.parse(text, done) returns parsed
+          and rows.filter(row => row.list == done) == parsed
+      }
+    }
 
     text = io.read_text(file.path())
     rows.append(lists.parse(text, list) catch e { fail Trouble { message: "{file.text()}: {e}" } })
@@ -96,6 +140,9 @@ fn read_lists(files: [cli.File]) -> List<Row> {
 
 fn load(file: cli.File) -> PrefixMap {
   claim if succeeds { result.is_complete() }
+  claim if succeeds {
+    any io.read(path, _) returned bytes { path == file.path() and layout.is_file_of(bytes, result) }
+  }
 
   bytes = io.read(file.path())
   map_files.decode(bytes) catch damage { fail Trouble { message: "{file.text()}: {damage}" } }
