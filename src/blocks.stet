@@ -82,9 +82,7 @@ fn from_std(address: addr.Addr) -> Address {
 }
 
 fn from_std_net(net: addr.Net) -> Block {
-  claim if addr.is_network_start(net.first, net.prefix_length) { result.is_standard() } by {
-    no_host_bits(net.first, net.prefix_length)
-  }
+  claim if addr.is_network_start(net.first, net.prefix_length) { result.is_standard() }
 
   first = net.first.unmapped()
   length = if first == net.first {
@@ -94,15 +92,6 @@ fn from_std_net(net: addr.Net) -> Block {
   }
 
   Block { start: from_std(first), length }
-}
-
-proof fn no_host_bits(first: addr.Addr, length: Length) {
-  require addr.is_network_start(first, length)
-
-  spec start = from_std(first.unmapped())
-  spec skipped = if first.unmapped() == first { 0 } else { 96 }
-  claim length >= skipped
-  claim every position in length - skipped..128 { not start.bit(position) } by bits
 }
 
 pub Address is Shown {
@@ -175,8 +164,6 @@ pub proof fn has_one_spelling(first: Block, second: Block) {
   require first.has_no_host_bits(), second.has_no_host_bits(), first.is_same(second)
   claim first == second
 
-  prove every position in 0..128 { first.start.bit(position) == second.start.bit(position) }
-
   same_bits(first.start, second.start)
 }
 
@@ -246,7 +233,6 @@ pub proof fn mapped_start_is_covered(block: Block) {
   claim if block.start.is_mapped() { ipv4_mapped.covers(block) }
 
   ipv4_mapped_is_right()
-  prove ipv4_mapped.start.bit(95)
 }
 
 proof fn count_by_length(block: Block) {
@@ -268,14 +254,7 @@ proof fn count_by_length(block: Block) {
     // These steps keep the search short.
     prove block.true_count() == zero.true_count() + one.true_count()
     prove big.power(2, 32) == 1 << 32
-    if ipv4_mapped.covers(block) {
-      prove ipv4_mapped.covers(zero) and ipv4_mapped.covers(one)
-    } else if block.covers(ipv4_mapped) {
-      prove block.length < 96 and zero.covers(ipv4_mapped) != one.covers(ipv4_mapped)
-      prove ipv4_mapped.covers(zero) == (block.length == 95 and zero.covers(ipv4_mapped))
-      prove ipv4_mapped.covers(one) == (block.length == 95 and one.covers(ipv4_mapped))
-    } else {
-      prove not ipv4_mapped.covers(zero) and not ipv4_mapped.covers(one)
+    if not block.covers(ipv4_mapped) and not ipv4_mapped.covers(block) {
       prove not zero.covers(ipv4_mapped) and not one.covers(ipv4_mapped)
     }
   }

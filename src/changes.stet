@@ -120,7 +120,6 @@ fn Place.sole_record(self, block: Block) -> Size? {
   }
 
   proof blocks.ipv4_mapped_is_right()
-  prove block.contains(block.start)
   if @pointer is :record(index) { return index }
   if not block.covers(ipv4_mapped) { return none }
   inward = ipv4_mapped.start.bit(block.length)
