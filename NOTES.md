@@ -14,12 +14,13 @@
 ## Rules that must always hold
 
 1. Each field of an address comes from the highest-priority list that gives it one, and within that
-   list from the longest matching prefix. An address that no list covers gets nothing.
+   list from the longest matching prefix. An address that no list covers gets nothing. The order of a
+   list's lines never matters.
 2. Merging never changes anybody's answer: neighbors merge only when their records are identical.
 3. A comparison lists every changed address exactly once, with its true old and new records, and
-   lists no other address.
-4. The file that we ship gives the answers that were compiled, with each record stored once and the
-   narrowest pointers that fit.
+   lists no other address. Its counts and totals count each of them once.
+4. The file that we ship follows FORMAT.md and gives the answers of the lists that were named, with
+   each record stored once and the narrowest pointers that fit.
 5. A damaged file is refused. It never crashes the command or gives an answer.
 6. A build that fails or is interrupted never damages the last edition, or one of the lists.
 

@@ -40,22 +40,45 @@ about a second. [FORMAT.md](FORMAT.md) describes the file, for servers that read
 
 ## How sure it is
 
-**Proved,** for every address and any rows:
+**Proved,** for every address and any lists. Each proof starts from a list's lines once they've been
+read from CSV, and relies on what Stet's libraries claim of addresses, big numbers, bits and CRCs.
 
 - Each field is the one from the highest-priority list that gives it, and from the longest matching
   prefix there. Nobody gets a site that no row gave them, or loses theirs by a merge.
+- Rows never tie, so that rule has just one answer. A list's lines give the same rows in any order,
+  and a line that's been read is refused just when it contradicts another.
 - No record is stored twice, and two neighboring leaves with the same record are always merged.
-- A comparison puts each changed address in exactly one block, with its true old and new records,
-  and an unchanged address in none. The IPv6 spellings of IPv4 addresses are compared as IPv4.
-- The pointer width that's chosen is the narrowest, from one bit up, that can name every record
-  and node.
-- No bytes can make reading a map crash or hang, given the memory for it and the stack for 128
-  levels. In a map that's accepted, every lookup reaches a record.
-- The only way that the command changes a file is by an atomic save of a checked map.
+- An address or a prefix in ::ffff:0:0/96 is read as the IPv4 one that it stands for. So no lookup
+  lands there and no row starts there, and what follows about `diff` leaves those spellings out.
+- `diff` prints each changed address in exactly one block, with its true old and new records, and an
+  unchanged address in none. The number beside a block is how many addresses it has, and the two
+  totals are how many changed. If it finishes, it exits with 1 just when some address changed.
+- Each answer that `lookup` writes is the map's record for the address beside it.
+- A file is only accepted if its header, pointers, records and checksum are the bytes that FORMAT.md
+  gives for its map, and following its pointers as that page says gives that map's answers.
+- The width in a saved file is the narrowest, from one bit up, that can name every record and node.
+- No bytes can make reading a map, looking up in it or finding its changes crash or hang, given the
+  memory for it and the stack for 128 levels.
+- Only `build` changes a file, and only by an atomic save to the path after `-o`. It saves the map
+  of the lists that were named, with their order as their priority, and only after the system has
+  said that the output is none of them.
 
-**Checked on every build:** the bytes are valid, and read back as exactly the map that was compiled.
+**Checked on every build:** the bytes are accepted, and read back as exactly the map that was
+compiled. That's how they're known to follow FORMAT.md: the check is proved, but apart from the
+width, the writer isn't. If it slipped, the build would stop with nothing saved.
 
-**Only tested:** reading lists and addresses, printing, the counts of addresses, that changed blocks
-are in order and as large as they can be, that the bytes follow FORMAT.md, that damaged files are
-refused, and that a failed or killed build leaves the last edition and the lists alone. The commands
-are compared with a slow model on generated lists, and run on 1.2 million prefixes.
+**Only tested:**
+
+- Reading a list's CSV into lines, and writing a prefix as text.
+- That good lists and maps are accepted, and that `lookup` answers every address in turn.
+- That `lookup` and `diff` are handed the maps that were named, in order, and that their exit codes
+  are passed on.
+- That changed blocks are in order and as large as they can be.
+- That records and nodes are numbered as FORMAT.md says, and that none is unused.
+- That damage to a file shows up in its checksum or its shape.
+- That a save which fails or is killed leaves the last edition whole.
+
+The commands are compared with two slow models on generated lists: one of 16 neighboring spots, and
+one of both families at any depth. They're also run on 1.2 million prefixes. A second reader, written
+in Python from FORMAT.md alone, checks built files at each pointer width up to 18 bits, so
+`stet test --scripts` needs python3.
