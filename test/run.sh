@@ -37,6 +37,22 @@ expect_exit 1 "$PROGRAM" validate geo.csv
 expect_exit 2 "$PROGRAM" validate missing
 expect_text err 'no such file or folder'
 
+# An answer that can't be written is no answer, whichever command it's from.
+with_closed_output() { "$@" >&-; }
+with_full_disk() { "$@" > /dev/full; }
+expect_lost_output() {
+  expect_exit 2 with_closed_output "$PROGRAM" "$@"
+  expect_text err 'prefixmap: standard output: '
+  [ -c /dev/full ] || return 0
+  expect_exit 2 with_full_disk "$PROGRAM" "$@"
+  expect_text err 'prefixmap: standard output: the disk is full'
+}
+
+expect_lost_output lookup old.map 10.9.8.7
+expect_lost_output diff old.map old.map
+expect_lost_output diff old.map new.map
+expect_lost_output validate old.map
+
 # A map that's sent down a pipe has nothing added to it.
 "$PROGRAM" build -o /dev/stdout geo.csv | cmp - old.map
 
