@@ -62,6 +62,9 @@ fn main() -> u8 {
 }
 
 fn run(command: Command) -> u8 {
+  // Answers are only printed by a call that fails if they're lost, so that main can say so.
+  claim never uses Stdout except [io.with_stdout]
+
   match command {
     :build(list_files, options) => build(list_files, options.out)
     :lookup(map_file, addresses) => lookup(load(map_file), addresses)
