@@ -32,7 +32,8 @@ and within that list the longest matching prefix.
 
 With no addresses, `lookup` reads one from each line of standard input. The summaries of `build` and
 `diff` go to standard error. The exit code is 1 if `validate` finds the file invalid or `diff` finds
-a change, and 2 for a bad argument, list or address, or a map that can't be used.
+a change, and 2 for a bad argument, list or address, a map that can't be used, or output that can't
+be written.
 
 1.2 million scattered prefixes build in about 3 seconds and 400 MB, and two such editions compare in
 about a second. [FORMAT.md](FORMAT.md) describes the file, for servers that read it themselves, and

@@ -186,7 +186,7 @@ fn each_query(arguments: [Text], answer: fn(Str) fails io.Error) {
 fn validate(file: cli.File) -> u8 {
   bytes = io.read(file.path())
   map = map_files.decode(bytes) catch damage { return report(exit_no, "{file.text()}: {damage}") }
-  Console.print("valid: {describe(map, bytes.size)}")
+  io.with_stdout(print => print("valid: {describe(map, bytes.size)}\n"))
   0
 }
 
