@@ -23,6 +23,11 @@ test "a spreadsheet's export is read" {
     == [row(0, "::/0", "fra", "Europe, West")]
 }
 
+test "space around a quoted cell is dropped too" {
+  expect parse(`prefix, site, region` + "\n" + `::/0, fra, "Europe, West"`, 0)
+    == [row(0, "::/0", "fra", "Europe, West")]
+}
+
 test "a prefix may be repeated if its lines agree" {
   expect parse("prefix,site,region\n::/0,fra,\n::/0,,eu\n::/0,fra,eu\n::/0,,\n", 0)
     == [row(0, "::/0", "fra", "eu")]
