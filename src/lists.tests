@@ -28,6 +28,51 @@ test "space around a quoted cell is dropped too" {
     == [row(0, "::/0", "fra", "Europe, West")]
 }
 
+table Padding | text: Str {
+  tight       | ""
+  space       | " "
+  wide        | "\t  "
+}
+
+// How a cell is written, which makes no difference to what it says.
+data Style { before: Padding, is_quoted: Bool, after: Padding }
+
+fn Style.write(self, text: Str) -> Text {
+  needs_quotes = text.has(',') or text.has('"')
+  cell = if @is_quoted or needs_quotes { "\"{text.replace(`"`, `""`)}\"" } else { "{text}" }
+  "{@before.text}{cell}{@after.text}"
+}
+
+table Place | text: Str {
+  blank     | ""
+  plain     | "fra"
+  spaced    | "São  Paulo"
+  comma     | "Europe , West"
+  quotes    | `"a", "b"`
+}
+
+data StyledLine { site: Place, region: Place, styles: [Style; 3] }
+
+test "however its cells are written, a list says the same" (
+  header: [Style; 3],
+  lines: List<StyledLine>,
+  seed: u64,
+) {
+  (mark, line_ending) = (each("", "\u{feff}"), each("\n", "\r\n"))
+  var columns: List<Int> = [0, 1, 2], rng = random.new(seed)
+  rng.shuffle(edit columns)
+
+  names = ["prefix", "Site", "REGION"]
+  var text = mark + columns.map(at => header[at].write(names[at])).join(","), rows = List<Row>()
+  for index, line in lines {
+    cells = ["2001:db8:{index.hex(1)}::/48", "{line.site.text}", "{line.region.text}"]
+    text.add(line_ending + columns.map(at => line.styles[at].write(cells[at])).join(","))
+    rows.push(row(0, cells[0], cells[1], cells[2]))
+  }
+
+  expect parse(text, 0) == rows
+}
+
 test "a prefix may be repeated if its lines agree" {
   expect parse("prefix,site,region\n::/0,fra,\n::/0,,eu\n::/0,fra,eu\n::/0,,\n", 0)
     == [row(0, "::/0", "fra", "eu")]
