@@ -50,7 +50,8 @@ pub fn parse(text: Str, list: Size) -> List<Row> fails BadList {
 }
 
 fn read_rows(text: Str, list: Size) -> List<Row> {
-  var reader = csv.named_reader(text, ',')
+  strict = csv.repair(text, ',', csv.Leniency { trim_around_quotes: true })
+  var reader = csv.named_reader(strict, ',')
   reader.rename_columns(name => unicode.trim(name).lower_ascii())
   check_header(reader.names) catch problem { fail BadList { line: reader.line, problem } }
 
