@@ -15,7 +15,15 @@ Numbers are big-endian.
 
 The first two pointers are the roots of the IPv4 tree and the IPv6 tree. Each node then has two: one
 to follow for a 0 bit, and one for a 1 bit. A pointer P below R is record P, and any other is node
-P − R. Names are UTF-8 with no control characters, and an empty one means that there's none.
+P − R.
+
+Names are UTF-8, and an empty one means that there's none. A name can have any character but these:
+
+- Control characters: U+0000 to U+001F, and U+007F to U+009F.
+- Line and paragraph separators: U+2028 and U+2029.
+- Marks that change the direction of text: U+061C, U+200E, U+200F, U+202A to U+202E, and U+2066 to
+  U+2069.
+- U+10FE80 to U+10FEFF, which are for private use.
 
 **To look up an address,** start at its family's root, and follow its bits from the left until you
 reach a record. Look up an address in ::ffff:0:0/96 as IPv4, by its last 32 bits. What the IPv6

@@ -30,6 +30,7 @@
   unknown one is refused, since it may be a misspelling. There are no comments.
 - Space around a cell is dropped, though outside its quotes that can only be spaces and tabs. Names
   are otherwise compared exactly, so `FRA` isn't `fra`, and one with a control character is refused.
+  FORMAT.md lists those, and they include the marks that change the direction of text.
 - A bare address in a list is a /32 or a /128. A prefix with bits set after its length is refused.
 - A list may repeat a prefix, unless it gives one field two different names.
 - A build stops at the first bad line, and refuses an output that's one of its lists.
