@@ -57,6 +57,9 @@ read from CSV, and relies on what Stet's libraries claim of addresses, big numbe
 - Each answer that `lookup` writes is the map's record for the address beside it.
 - A file is only accepted if its header, pointers, records and checksum are the bytes that FORMAT.md
   gives for its map, and following its pointers as that page says gives that map's answers.
+- `validate` only exits with 0 for such a file, and only with 1 for one that the reader refused.
+- `lookup` and `diff` are handed the maps that were named, in order. A command's answer is passed on
+  as the exit code, and one that fails exits with 2.
 - The width in a saved file is the narrowest, from one bit up, that can name every record and node.
 - No bytes can make reading a map, looking up in it or finding its changes crash or hang, given the
   memory for it and the stack for 128 levels.
@@ -72,8 +75,6 @@ width, the writer isn't. If it slipped, the build would stop with nothing saved.
 
 - Reading a list's CSV into lines, and writing a prefix as text.
 - That good lists and maps are accepted, and that `lookup` answers every address in turn.
-- That `lookup` and `diff` are handed the maps that were named, in order, and that their exit codes
-  are passed on.
 - That changed blocks are in order and as large as they can be.
 - That records and nodes are numbered as FORMAT.md says, and that none is unused.
 - That damage to a file shows up in its checksum or its shape.

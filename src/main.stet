@@ -52,6 +52,10 @@ claim before io.save(path, saved, _) {
 }
 
 fn main() -> u8 {
+  // The exit code is the command's answer, or 2 if it had none.
+  claim every run returned code { result == code }
+  claim if run failed _ { result == 2 }
+
   command = cli.read<Command>("prefixmap") catch e { return cli.report(e) }
   run(command) catch e {
     match e {
@@ -64,6 +68,20 @@ fn main() -> u8 {
 fn run(command: Command) -> u8 {
   // Answers are only printed by a call that fails if they're lost, so that main can say so.
   claim never uses Stdout except [io.with_stdout]
+
+  // Each command is handed the maps that were named, in order, and its exit code is passed on.
+  claim if succeeds {
+    match command {
+      :build(_, _) => build returned result
+      :lookup(map_file, addresses) => any lookup(map, queries) returned code {
+        load(map_file) returned map and queries == addresses and code == result
+      }
+      :validate(map_file) => validate(map_file) returned result
+      :diff(old_file, new_file) => any diff(earlier, later) returned code {
+        load(old_file) returned earlier and load(new_file) returned later and code == result
+      }
+    }
+  }
 
   match command {
     :build(list_files, options) => build(list_files, options.out)
@@ -184,6 +202,18 @@ fn each_query(arguments: [Text], answer: fn(Str) fails io.Error) {
 }
 
 fn validate(file: cli.File) -> u8 {
+  // It only passes a file that follows FORMAT.md, and only fails one that the reader refused.
+  claim if succeeds {
+    any io.read(path, _) returned bytes {
+      path == file.path()
+        and if map_files.decode(bytes) returns map {
+          result == 0 and layout.is_file_of(bytes, map)
+        } else {
+          result == 1
+        }
+    }
+  }
+
   bytes = io.read(file.path())
   map = map_files.decode(bytes) catch damage { return report(exit_no, "{file.text()}: {damage}") }
   io.with_stdout(print => print("valid: {describe(map, bytes.size)}\n"))
