@@ -46,6 +46,7 @@ read from CSV, and relies on what Stet's libraries claim of addresses, big numbe
 
 - Each field is the one from the highest-priority list that gives it, and from the longest matching
   prefix there. Nobody gets a site that no row gave them, or loses theirs by a merge.
+- A list's rows have every name on the lines that were read, each for its own prefix, and no other.
 - Rows never tie, so that rule has just one answer. A list's lines give the same rows in any order,
   and a line that's been read is refused just when it contradicts another.
 - No record is stored twice, and two neighboring leaves with the same record are always merged.

@@ -42,7 +42,9 @@ pub spec fn are_rows_of(rows: [Row], list: Int) -> Bool {
 
 // Returns one row for each prefix, so the order of a list's lines never matters.
 pub fn parse(text: Str, list: Size) -> List<Row> fails BadList {
-  claim if succeeds { are_rows_of(result, list) }
+  claim if succeeds {
+    are_rows_of(result, list) and read_rows(text, list) returned result
+  }
 
   read_rows(text, list) catch csv.ParseError(e) {
     fail BadList { line: e.line, problem: :bad_csv(e.kind) }
@@ -50,6 +52,23 @@ pub fn parse(text: Str, list: Size) -> List<Row> fails BadList {
 }
 
 fn read_rows(text: Str, list: Size) -> List<Row> {
+  // No name on a line is lost, and no row has a name that its prefix's lines didn't give it.
+  claim if succeeds {
+    every read_line returned line {
+      any row in result { row.block == line.block and line.is_within(row.record.value) }
+    }
+  }
+
+  claim if succeeds {
+    every row in result {
+      every field: Field {
+        any read_line returned line {
+          line.block == row.block and line.record.get(field) == row.record.get(field)
+        }
+      }
+    }
+  }
+
   strict = csv.repair(text, ',', csv.Leniency { trim_around_quotes: true })
   var reader = csv.named_reader(strict, ',')
   reader.rename_columns(name => unicode.trim(name).lower_ascii())
@@ -57,6 +76,9 @@ fn read_rows(text: Str, list: Size) -> List<Row> {
 
   var contents = Contents {}
   while reader.next() {
+    invariant every read_line returned line { contents.lines.has(line) }
+    invariant every line in contents.lines { read_line returned line }
+
     contents.add(read_line(reader)) catch problem { fail BadList { line: reader.line, problem } }
   }
 
@@ -73,6 +95,13 @@ fn check_header(names: [Text]) fails Problem {
 
 data Line { block: Block, record: Record }
 
+// Whether the record has each name that the line gives.
+spec fn Line.is_within(self, record: Record) -> Bool {
+  every field: Field {
+    @record.get(field) is none or @record.get(field) == record.get(field)
+  }
+}
+
 // What a list has said so far. Each block has every name that one of its lines gave, and no other.
 type Contents {
   by_block: Map<Block, Frozen<Record>> = Map(),
@@ -82,9 +111,7 @@ type Contents {
   claim every record, shared in @shared_records { shared.value == record }
   claim every block, _ in @by_block { block.is_standard() }
   claim every line in @lines {
-    @by_block.get(line.block) is some(record) and every field: Field {
-      line.record.get(field) is none or line.record.get(field) == record.get(field)
-    }
+    @by_block.get(line.block) is some(record) and line.is_within(record.value)
   }
   claim every block, record in @by_block {
     every field: Field {

@@ -178,6 +178,11 @@ fn lookup(map: PrefixMap, arguments: [Text]) -> u8 {
     blocks.parse_address(query) is some(address) and map.assignment(address) == record
   }
 
+  // It prints those answers and their header, and nothing else.
+  claim before Stdout.write(text) {
+    text == output.lookup_header or any output.lookup_line returned line { text == line }
+  }
+
   var exit_code: u8 = 0
   io.with_stdout(print => {
     print(output.lookup_header)
