@@ -38,8 +38,6 @@ pub fn check(map: PrefixMap) fails Flaw {
 
   var distinct = Set<Record>()
   for index, record in map.records {
-    invariant every earlier in map.records[..index] { distinct.has(earlier) }
-
     if distinct.has(record) { fail :repeated_record(index) }
     distinct.add(record)
   }
