@@ -10,6 +10,23 @@
 - **Is ::ffff:192.0.2.1 the same address as 192.0.2.1?** Taken as yes, since that's how a dual-stack
   server sees an IPv4 visitor. So no IPv6 prefix covers it, not even ::/0, and a comparison counts
   it once, as IPv4.
+- **Should a list's row for ::ffff:0:0/96 assign all of IPv4?** It does, as if it said 0.0.0.0/0.
+  But lists of reserved ranges often have that row, and one at high priority would send every IPv4
+  visitor to its site. The alternative is to refuse a row that's spelled that way.
+- **Should a build refuse to replace a file that isn't a map?** It only refuses one of its own lists.
+  So `build -o overrides.csv geo.csv`, with the map's name left out, overwrites overrides.csv.
+  Refusing would also stop a build from replacing a badly damaged map.
+- **How long may a name be?** There's no limit. `build` and `diff` go over a name once for each block
+  that has it, so a 400 KB name over 20,000 prefixes takes 6 seconds to build and 3 to compare, and
+  twice the input takes four times as long. A limit would matter if lists or maps come from outsiders.
+- **Should a name that can't be seen count as blank?** It doesn't. A cell with only a zero-width space
+  is a name, and hides the rows under it. The alternative is to refuse it.
+- **Must a list end with a line break?** No, as CSV doesn't ask for one. So a list that was cut off
+  in its last cell builds, with `fr` for `fra`. Asking for one would catch most such cuts.
+- **Must two editions that give the same answers be the same file?** They are, unless their rows
+  differ over ::ffff:0:0/96, where nothing is looked up. The IPv6 tree keeps what the rows say there,
+  which can cost a record and up to 96 nodes, and so a wider pointer. The alternative is to merge
+  that block with its neighbor, though their records differ.
 
 ## Rules that must always hold
 
@@ -27,13 +44,16 @@
 ## Other rules that a user would notice
 
 - A list is UTF-8 and begins with its header. Columns may come in any order and any case, and an
-  unknown one is refused, since it may be a misspelling. There are no comments.
+  unknown one is refused, since it may be a misspelling. There are no comments. Empty lines are
+  skipped, but one with only spaces or commas is refused.
 - Space around a cell is dropped, though outside its quotes that can only be spaces and tabs. Names
   are otherwise compared exactly, so `FRA` isn't `fra`, and one with a control character is refused.
   FORMAT.md lists those, and they include the marks that change the direction of text.
 - A bare address in a list is a /32 or a /128. A prefix with bits set after its length is refused.
 - A list may repeat a prefix, unless it gives one field two different names.
 - A build stops at the first bad line, and refuses an output that's one of its lists.
+- If the output is a link, the file that it leads to is replaced. It may be /dev/stdout, which is
+  written directly, but not a named pipe.
 - The IPv4 and IPv6 trees are separate, so a default for everyone takes both 0.0.0.0/0 and ::/0.
 - An address with no assignment isn't an error, and is printed with blank fields.
 - `lookup` reports an address that it can't read, answers the rest, and exits with 2.

@@ -33,10 +33,11 @@ and within that list the longest matching prefix.
 With no addresses, `lookup` reads one from each line of standard input. The summaries of `build` and
 `diff` go to standard error. The exit code is 1 if `validate` finds the file invalid or `diff` finds
 a change, and 2 for a bad argument, list or address, a map that can't be used, or output that can't
-be written.
+be written. A pipe that's closed early, as by `| head`, ends the printing quietly with 141.
 
 1.2 million scattered prefixes build in about 3 seconds and 400 MB, and two such editions compare in
-about a second. [FORMAT.md](FORMAT.md) describes the file, for servers that read it themselves, and
+about a second. Single IPv6 addresses cost much more: 200,000 scattered ones take 1 GB to build.
+[FORMAT.md](FORMAT.md) describes the file, for servers that read it themselves, and
 [NOTES.md](NOTES.md) has the finer rules.
 
 ## How sure it is
@@ -62,11 +63,11 @@ read from CSV, and relies on what Stet's libraries claim of addresses, big numbe
 - `lookup` and `diff` are handed the maps that were named, in order. A command's answer is passed on
   as the exit code, and one that fails exits with 2.
 - The width in a saved file is the narrowest, from one bit up, that can name every record and node.
-- No bytes can make reading a map, looking up in it or finding its changes crash or hang, given the
-  memory for it and the stack for 128 levels.
-- Only `build` changes a file, and only by an atomic save to the path after `-o`. It saves the map
-  of the lists that were named, with their order as their priority, and only after the system has
-  said that the output is none of them.
+- No bytes can make reading a map, looking up in it or finding its changes crash or run forever, given
+  the memory for it and the stack for 128 levels. How long they take isn't proved.
+- Only `build` changes a file, and only by saving to the path after `-o`, which is atomic unless
+  that's a device such as /dev/stdout. It saves the map of the lists that were named, with their
+  order as their priority, and only after the system has said that the output is none of them.
 
 **Checked on every build:** the bytes are accepted, and read back as exactly the map that was
 compiled. That's how they're known to follow FORMAT.md: the check is proved, but apart from the
