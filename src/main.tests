@@ -75,6 +75,20 @@ test "a build never overwrites one of its lists" with scenarios {
   })
 }
 
+test "a reserved range's row can't take all of IPv4" with scenarios {
+  with_tool(() => {
+    advice = "would assign every IPv4 address. Remove the row, or write 0.0.0.0/0 if that's meant"
+    write_file("reserved.csv", "prefix,site\n::1/128,sink\n::ffff:0:0/96,sink\nfe80::/10,sink\n")
+    expect run_command("build -o edge.map reserved.csv geo.csv")
+      == refusal(2, "reserved.csv: line 3: ::ffff:0:0/96 {advice}")
+
+    write_file("reserved.csv", "region,prefix\neu,10.0.0.0/8\n,0:0:0:0:0:FFFF:0.0.0.0/96\n")
+    expect run_command("build -o edge.map reserved.csv")
+      == refusal(2, "reserved.csv: line 3: 0:0:0:0:0:FFFF:0.0.0.0/96 {advice}")
+    expect read_file_bytes("edge.map") is none
+  })
+}
+
 test "addresses are looked up, and the first list has the highest priority" with scenarios {
   with_tool(() => {
     expect run_command("build -o new.map overrides.csv geo.csv").exit_code == 0
