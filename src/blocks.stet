@@ -69,6 +69,11 @@ pub fn parse_block(text: Str) -> Block {
 
   claim if succeeds { result.is_standard() }
 
+  // It takes a prefix that's written as IPv4 to cover every IPv4 visitor.
+  claim if succeeds and result.start.family == :ipv4 and result.length == 0 {
+    addr.parse_net(text) is some(net) and net.first is :v4(_)
+  }
+
   if addr.parse_net(text) is some(net) { return from_std_net(net) }
   meant = addr.parse_net_masked(text) else fail BadPrefix.malformed
   fail BadPrefix.host_bits(from_std_net(meant))

@@ -85,6 +85,18 @@ test "a list can't contradict itself, however the prefix is spelled" {
     == `line 4: ::/0 has the region "us" here, but "eu" earlier in this list`
 }
 
+test "a row for ::ffff:0:0/96 is refused, however it's spelled and whatever its names" (
+  style: Style,
+  site: Place,
+) {
+  start = each("::", "0::", "::0000:", "0:0::0:", "0:00:000:0000:0:")
+  prefix = "{start}{each("ffff", "FFFF", "fFfF")}:{each("0:0", "0000:00", "0.0.0.0")}/96"
+  region = each("", "eu", "\u{7}")
+  line = "{style.write(site.text)},{style.write(prefix)},{region}"
+  expect refusal("site,prefix,region\nfra,0.0.0.0/0,\n{line}\n")
+    .starts_with("line 3: {prefix} would assign every IPv4 address")
+}
+
 test "the order of a list's lines changes neither its map nor whether it's refused" (
   drawn: Lines,
   seed: u64,
