@@ -10,9 +10,6 @@
 - **Is ::ffff:192.0.2.1 the same address as 192.0.2.1?** Taken as yes, since that's how a dual-stack
   server sees an IPv4 visitor. So no IPv6 prefix covers it, not even ::/0, and a comparison counts
   it once, as IPv4.
-- **Should a list's row for ::ffff:0:0/96 assign all of IPv4?** It does, as if it said 0.0.0.0/0.
-  But lists of reserved ranges often have that row, and one at high priority would send every IPv4
-  visitor to its site. The alternative is to refuse a row that's spelled that way.
 - **Should a build refuse to replace a file that isn't a map?** It only refuses one of its own lists.
   So `build -o overrides.csv geo.csv`, with the map's name left out, overwrites overrides.csv.
   Refusing would also stop a build from replacing a badly damaged map.
@@ -50,6 +47,8 @@
   are otherwise compared exactly, so `FRA` isn't `fra`, and one with a control character is refused.
   FORMAT.md lists those, and they include the marks that change the direction of text.
 - A bare address in a list is a /32 or a /128. A prefix with bits set after its length is refused.
+- A row for ::ffff:0:0/96 is refused, however it's spelled and even if its names are blank. All of
+  IPv4 is written 0.0.0.0/0. A longer prefix in that block, such as ::ffff:10.0.0.0/104, is IPv4.
 - A list may repeat a prefix, unless it gives one field two different names.
 - A build stops at the first bad line, and refuses an output that's one of its lists.
 - If the output is a link, the file that it leads to is replaced. It may be /dev/stdout, which is

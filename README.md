@@ -51,7 +51,8 @@ read from CSV, and relies on what Stet's libraries claim of addresses, big numbe
 - Rows never tie, so that rule has just one answer. A list's lines give the same rows in any order,
   and a line that's been read is refused just when it contradicts another.
 - No record is stored twice, and two neighboring leaves with the same record are always merged.
-- An address or a prefix in ::ffff:0:0/96 is read as the IPv4 one that it stands for. So no lookup
+- The prefix ::ffff:0:0/96 is refused, so only one that's written as IPv4 can cover all of IPv4.
+- An address or a longer prefix in that block is read as the IPv4 one that it stands for. So no lookup
   lands there and no row starts there, and what follows about `diff` leaves those spellings out.
 - `diff` prints each changed address in exactly one block, with its true old and new records, and an
   unchanged address in none. The number beside a block is how many addresses it has, and the two

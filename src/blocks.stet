@@ -16,7 +16,7 @@ pub data Address { family: Family, high: u64 = 0, low: u64 = 0 }
 // The addresses whose first `length` bits are the same as those of `start`.
 pub data Block { start: Address, length: Length } where length <= start.family.bits
 
-pub type BadPrefix = malformed | host_bits(meant: Block)
+pub type BadPrefix = malformed | host_bits(meant: Block) | whole_mapped_block
 
 // ::ffff:0:0/96, whose addresses are another way to write the IPv4 ones.
 pub const ipv4_mapped = Block { start: Address { family: :ipv6, low: 0xffff << 32 }, length: 96 }
@@ -54,11 +54,18 @@ pub fn parse_address(text: [u8]) -> Address? {
   from_std((try addr.parse(text)).unmapped())
 }
 
+spec fn is_whole_mapped_block(net: addr.Net) -> Bool {
+  net.prefix_length == 96
+    and net.first is :v6(high, low)
+    and Address { family: :ipv6, high, low }.is_mapped()
+}
+
 // Reads a prefix such as 10.0.0.0/8, or a single address. One such as ::ffff:10.0.0.0/104 is read
-// as IPv4.
+// as IPv4. But ::ffff:0:0/96 is refused, since lists of reserved ranges have it without meaning
+// every IPv4 visitor.
 pub fn parse_block(text: Str) -> Block {
   claim never panics
-  claim if addr.parse_net(text) is some(net) {
+  claim if addr.parse_net(text) is some(net) and not is_whole_mapped_block(net) {
     written_bits = if net.first is :v4(_) { 32 } else { 128 }
     succeeds
       and result.start.is_meant_by(net.first)
@@ -74,7 +81,14 @@ pub fn parse_block(text: Str) -> Block {
     addr.parse_net(text) is some(net) and net.first is :v4(_)
   }
 
-  if addr.parse_net(text) is some(net) { return from_std_net(net) }
+  if addr.parse_net(text) is some(net) {
+    if from_std(net.first) == ipv4_mapped.start and net.prefix_length == ipv4_mapped.length {
+      fail BadPrefix.whole_mapped_block
+    }
+
+    return from_std_net(net)
+  }
+
   meant = addr.parse_net_masked(text) else fail BadPrefix.malformed
   fail BadPrefix.host_bits(from_std_net(meant))
 }

@@ -18,8 +18,13 @@ test "bits after the prefix are refused, with the block that may have been meant
 test "the IPv6 spelling of an IPv4 address is IPv4" {
   expect parse_address("::ffff:192.0.2.1") == parse_address("192.0.2.1")
   expect parse_block("::ffff:10.0.0.0/104") == parse_block("10.0.0.0/8")
-  expect parse_block("::ffff:0:0/96") == Family.ipv4.whole_block()
+  expect parse_block("::ffff:0:0/97") == parse_block("0.0.0.0/1")
   expect parse_block("::fffe:0:0/95").start.family == :ipv6
+}
+
+test "all of IPv4 has to be written as IPv4" {
+  expect parse_block("::ffff:0:0/96") fails :whole_mapped_block
+  expect parse_block("0.0.0.0/0") == Family.ipv4.whole_block()
 }
 
 test "bits are counted from the left" {

@@ -25,6 +25,8 @@ pub BadList is Shown {
       :bad_prefix(text, :malformed) =>
         "\"{text}\" isn't a prefix, such as 10.0.0.0/8 or 2001:db8::/32"
       :bad_prefix(text, :host_bits(meant)) => "{text} has bits set after its prefix. Is it {meant}?"
+      :bad_prefix(text, :whole_mapped_block) =>
+        "{text} would assign every IPv4 address. Remove the row, or write 0.0.0.0/0 if that's meant"
       :bad_name(field) => "the {field.name} has a control character in it"
       :conflict(block, field, earlier, later) => {
         "{block} has the {field.name} \"{later}\" here, but \"{earlier}\" earlier in this list"

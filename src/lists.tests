@@ -97,12 +97,21 @@ test "a row for ::ffff:0:0/96 is refused, however it's spelled and whatever its 
     .starts_with("line 3: {prefix} would assign every IPv4 address")
 }
 
+test "no other prefix is refused, at any depth" (line: wide_model.Line) {
+  text = wide_model.list_text([line], line.list)
+  if wide_model.respelled([line]) == [line] {
+    expect parse(text, 0).size == 1
+  } else {
+    expect parse(text, 0) fails BadList { line: 2, problem: :bad_prefix(_, :whole_mapped_block) }
+  }
+}
+
 test "the order of a list's lines changes neither its map nor whether it's refused" (
   drawn: Lines,
   seed: u64,
 ) {
   // Each line is cut in two, so that every block has lines to combine.
-  var lines = drawn.flat_map(line => [
+  var lines = wide_model.respelled(drawn).flat_map(line => [
     wide_model.Line { ..line, list: 0, site: :blank },
     wide_model.Line { ..line, list: 0, region: :blank },
   ])

@@ -187,7 +187,11 @@ test "from lists to output, the commands agree with the model" (
 }
 
 fn build_wide_edition(name: Str, lines: [Line]) {
-  for list in 0..3 { write_file("{list}.csv", wide_model.list_text(lines, list)) }
+  allowed = wide_model.respelled(lines)
+  for list in 0..3 {
+    write_file("{list}.csv", wide_model.list_text(allowed, list))
+  }
+
   expect run_command("build -o {name} 0.csv 1.csv 2.csv").exit_code == 0
 }
 

@@ -75,6 +75,17 @@ fn address_in(block: Str, filler: Str) -> Text {
 
 fn prefix_of(block: Str) -> Text { "{address_in(block, "0")}/{block.size - 1}" }
 
+// A list may not have a row for ::ffff:0:0/96, so this writes each of those as 0.0.0.0/0.
+pub fn respelled(lines: [Line]) -> List<Line> {
+  lines.map(line => {
+    if line.spelling() == mapped {
+      Line { ..line, target: :ipv4_first, reach: :anywhere(0) }
+    } else {
+      line
+    }
+  })
+}
+
 // Keeps the first line for each block of each list, since a list may not contradict itself.
 pub fn without_repeats(lines: [Line]) -> List<Line> {
   var kept = List<Line>()
