@@ -75,6 +75,31 @@ test "a build never overwrites one of its lists" with scenarios {
   })
 }
 
+fn refused_output(name: Str, reason: Str) -> CommandResult {
+  refusal(2, "{name} {reason}. Remove it first if it's really meant to be the output")
+}
+
+test "forgetting the map's name doesn't destroy a list" with scenarios {
+  with_tool(() => {
+    write_file("geo.csv", "prefix,site,region\n10.0.0.0/8,fra,eu\n8.8.8.0/24,iad,us\n")
+    kept = "prefix,site\r\n::ffff:10.0.0.0/111,lhr\r\n"
+    write_file("overrides.csv", kept)
+    expect run_command("build -o overrides.csv geo.csv")
+      == refused_output("overrides.csv", "isn't a prefix map")
+    expect read_file("overrides.csv") == kept
+
+    write_file("edge.map", each("", "PFXMAP, and then damage"))
+    expect run_command("build -o edge.map overrides.csv geo.csv").exit_code == 0
+    expect run_command("lookup edge.map", input: "10.1.255.255\n10.2.0.0\n::ffff:8.8.8.8")
+      == printed(0, """
+        address,site,region
+        10.1.255.255,lhr,eu
+        10.2.0.0,fra,eu
+        ::ffff:8.8.8.8,iad,us
+        """)
+  })
+}
+
 test "a reserved range's row can't take all of IPv4" with scenarios {
   with_tool(() => {
     advice = "would assign every IPv4 address. Remove the row, or write 0.0.0.0/0 if that's meant"
