@@ -51,6 +51,17 @@ claim before io.save(path, saved, _) {
   }
 }
 
+// It never saves over an ordinary file that has something in it, unless that begins as a map does.
+claim before io.save(path, _, _) {
+  last io.stat(examined) returned found
+    and examined == path
+    and if found is some(stat) and stat.kind == :file and stat.size != 0 {
+      any io.File.read_exact(file, at, _) returned start {
+        file.name == path.display() and at == 0 and start is some(bytes) and bytes == "PFXMAP"
+      }
+    }
+}
+
 fn main() -> u8 {
   // The exit code is the command's answer, or 2 if it had none.
   claim every run returned code { result == code }

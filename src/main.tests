@@ -1,4 +1,5 @@
 // These tests run the real main on a simulated machine.
+import file_details
 import server/scenarios {
   CommandResult, check_all_or_nothing, check_concurrent, read_file, read_file_bytes, run_command,
   write_file,
@@ -97,6 +98,37 @@ test "forgetting the map's name doesn't destroy a list" with scenarios {
         10.2.0.0,fra,eu
         ::ffff:8.8.8.8,iad,us
         """)
+  })
+}
+
+type MagicBytes = Int where 0 <= it <= 6
+
+test "a file is replaced just if it's empty or begins as a map does" (
+  shared: MagicBytes,
+  rest: List<u8>,
+) with scenarios {
+  contents = concat(["PFXMAP"[..shared], rest])
+  with_tool(() => {
+    write_file("target", contents)
+    file_details.make_symlink("target", "link")
+    out = each("target", "link")
+    outcome = run_command("build -o {out} geo.csv")
+    if contents.is_empty() or contents.starts_with("PFXMAP") {
+      expect outcome.exit_code == 0 and read_file_bytes("target") == read_file_bytes("old.map")
+    } else {
+      expect outcome == refused_output(out, "isn't a prefix map")
+      expect read_file_bytes("target") == contents
+    }
+  })
+}
+
+test "a file that can't be read isn't replaced, even if it's a map" with scenarios {
+  with_tool(() => {
+    before = read_file_bytes("old.map")
+    file_details.chmod("old.map", 0o200)
+    expect run_command("build -o old.map overrides.csv")
+      == refused_output("old.map", "can't be read (access is denied)")
+    expect read_file_bytes("old.map") == before
   })
 }
 

@@ -61,5 +61,30 @@ ln -s geo.csv link
 expect_exit 2 "$PROGRAM" build -o link geo.csv
 expect_text geo.csv 'prefix,site,region'
 
+# A device, an empty file behind /dev/stdout and a link to a new path have nothing to lose.
+expect_exit 0 "$PROGRAM" build -o /dev/null geo.csv
+expect_exit 0 "$PROGRAM" build -o /dev/stdout geo.csv
+cmp out old.map
+ln -s next.map current
+expect_exit 0 "$PROGRAM" build -o current geo.csv
+cmp next.map old.map
+
+# Any other file is kept, by whatever name it's reached.
+cp overrides.csv kept
+ln -s kept shortcut
+onto_kept() { "$@" >> kept; }
+for output in kept shortcut /dev/stdout; do
+  expect_exit 2 onto_kept "$PROGRAM" build -o "$output" geo.csv
+  expect_text err "$output isn't a prefix map. Remove it first"
+  cmp kept overrides.csv
+done
+
+# So is one that appears while the lists are being read. Opening the pipe waits for the build.
+mkfifo slow.csv
+{ echo notes > late; cat geo.csv; } > slow.csv &
+expect_exit 2 "$PROGRAM" build -o late slow.csv
+wait
+echo notes | cmp - late
+
 expect_exit 0 "$PROGRAM" --help
 expect_text out usage
