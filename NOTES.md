@@ -10,9 +10,6 @@
 - **Is ::ffff:192.0.2.1 the same address as 192.0.2.1?** Taken as yes, since that's how a dual-stack
   server sees an IPv4 visitor. So no IPv6 prefix covers it, not even ::/0, and a comparison counts
   it once, as IPv4.
-- **Should a build refuse to replace a file that isn't a map?** It only refuses one of its own lists.
-  So `build -o overrides.csv geo.csv`, with the map's name left out, overwrites overrides.csv.
-  Refusing would also stop a build from replacing a badly damaged map.
 - **How long may a name be?** There's no limit. `build` and `diff` go over a name once for each block
   that has it, so a 400 KB name over 20,000 prefixes takes 6 seconds to build and 3 to compare, and
   twice the input takes four times as long. A limit would matter if lists or maps come from outsiders.
@@ -37,6 +34,8 @@
    each record stored once and the narrowest pointers that fit.
 5. A damaged file is refused. It never crashes the command or gives an answer.
 6. A build that fails or is interrupted never damages the last edition, or one of the lists.
+7. A build never replaces an ordinary file that has something in it, unless that file begins as a map
+   does.
 
 ## Other rules that a user would notice
 
@@ -51,8 +50,11 @@
   IPv4 is written 0.0.0.0/0. A longer prefix in that block, such as ::ffff:10.0.0.0/104, is IPv4.
 - A list may repeat a prefix, unless it gives one field two different names.
 - A build stops at the first bad line, and refuses an output that's one of its lists.
-- If the output is a link, the file that it leads to is replaced. It may be /dev/stdout, which is
-  written directly, but not a named pipe.
+- If the output is a link, the file that it leads to is judged and replaced. It may be /dev/null, or
+  /dev/stdout, which is written directly, but not a named pipe. A file behind /dev/stdout is judged
+  like any other.
+- The output is judged just before it's saved, so a bad list is reported first. A file that can't be
+  read is refused, unless its size shows that it's empty.
 - The IPv4 and IPv6 trees are separate, so a default for everyone takes both 0.0.0.0/0 and ::/0.
 - An address with no assignment isn't an error, and is printed with blank fields.
 - `lookup` reports an address that it can't read, answers the rest, and exits with 2.

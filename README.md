@@ -30,6 +30,9 @@ and within that list the longest matching prefix.
     10.1.0.0/16,65536,ams,eu,lhr,eu
     2 blocks changed: 131072 IPv4 and 0 IPv6 addresses
 
+`build` only replaces a file that's empty or begins with `PFXMAP`, as a map does even if it's damaged
+further on. To put a map in place of any other file, remove that first.
+
 With no addresses, `lookup` reads one from each line of standard input. The summaries of `build` and
 `diff` go to standard error. The exit code is 1 if `validate` finds the file invalid or `diff` finds
 a change, and 2 for a bad argument, list or address, a map that can't be used, or output that can't
@@ -69,6 +72,8 @@ read from CSV, and relies on what Stet's libraries claim of addresses, big numbe
 - Only `build` changes a file, and only by saving to the path after `-o`, which is atomic unless
   that's a device such as /dev/stdout. It saves the map of the lists that were named, with their
   order as their priority, and only after the system has said that the output is none of them.
+- Before it saves, it has seen that the output is missing, isn't an ordinary file, is empty or begins
+  with `PFXMAP`. A file that another program puts there during the save itself isn't seen.
 
 **Checked on every build:** the bytes are accepted, and read back as exactly the map that was
 compiled. That's how they're known to follow FORMAT.md: the check is proved, but apart from the

@@ -36,7 +36,15 @@ const exit_trouble: u8 = 2
 type Trouble { message: Text }
 
 // The only write is an atomic save, of bytes that have been read back and checked.
-claim never uses files except [io.is_same_file, io.read, io.read_text, io.save]
+claim never uses files except [
+  io.is_same_file,
+  io.stat,
+  io.open,
+  io.File.read_exact,
+  io.read,
+  io.read_text,
+  io.save,
+]
 
 // Only a build saves. It saves the map of the lists that were named, to the path that was named.
 claim before io.save(path, saved, _) {
@@ -126,11 +134,27 @@ fn build(list_files: [cli.File], out: cli.File) -> u8 {
 
   map = compiler.compile(read_lists(list_files))
   bytes = map_files.encode_checked(map)
+  check_replaceable(out)  // This comes last, since a file may have appeared during a long build.
   io.save(out.path(), bytes)
 
   // On standard output, this would spoil a map that was saved to /dev/stdout.
   io.print_error("built: {describe(map, bytes.size)}")
   0
+}
+
+// Only the start of a map is looked at, so that a damaged one can be rebuilt in place.
+fn check_replaceable(out: cli.File) {
+  stat = io.stat(out.path()) else return
+  if stat.kind != :file or stat.size == 0 { return }
+
+  advice = "Remove it first if it's really meant to be the output"
+  start = io.open(out.path()).read_exact(0, map_files.magic.size) catch e {
+    fail Trouble { message: "{out.text()} can't be read ({e.reason}). {advice}" }
+  }
+
+  if start != map_files.magic.bytes {
+    fail Trouble { message: "{out.text()} isn't a prefix map. {advice}" }
+  }
 }
 
 fn read_lists(files: [cli.File]) -> List<Row> {

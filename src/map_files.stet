@@ -6,7 +6,7 @@ import ./layout
 import ./maps { Name, Node, Pointer, PrefixMap, Record }
 import ./shapes
 
-const magic = "PFXMAP"
+pub const magic = "PFXMAP"
 const version = 1
 const header_size = 24
 const checksum_size = 4
