@@ -146,6 +146,28 @@ test "a reserved range's row can't take all of IPv4" with scenarios {
   })
 }
 
+fn cut_off(name: Str, line: Int) -> CommandResult {
+  refusal(
+    2,
+    "{name}: line {line}: the list may have been cut off. It needs a line break at its end",
+  )
+}
+
+test "a download that stopped inside a line doesn't build" with scenarios {
+  with_tool(() => {
+    write_file(
+      "feed.csv",
+      each(
+        "prefix,site\n10.0.0.0/16,ams\n10.1.0.0/16,fr",
+        "prefix,site,region\n10.0.0.0/16,ams,eu\n10.1.0",
+      ),
+    )
+
+    expect run_command("build -o edge.map feed.csv") == cut_off("feed.csv", 3)
+    expect read_file_bytes("edge.map") is none
+  })
+}
+
 test "addresses are looked up, and the first list has the highest priority" with scenarios {
   with_tool(() => {
     expect run_command("build -o new.map overrides.csv geo.csv").exit_code == 0
