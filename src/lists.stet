@@ -48,6 +48,9 @@ pub fn parse(text: Str, list: Size) -> List<Row> fails BadList {
     are_rows_of(result, list) and read_rows(text, list) returned result
   }
 
+  // Nothing is made of a list that stops anywhere but at the end of a line.
+  claim if succeeds { text.size > 0 and text[text.size - 1] == '\n' }
+
   read_rows(text, list) catch csv.ParseError(e) {
     fail BadList { line: e.line, problem: :bad_csv(e.kind) }
   }

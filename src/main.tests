@@ -168,6 +168,34 @@ test "a download that stopped inside a line doesn't build" with scenarios {
   })
 }
 
+test "wherever a list is cut, it only builds if that's at the end of a line" with scenarios {
+  // Cuts fall inside the byte-order mark, the header, CR LF, quotes and characters of each size.
+  whole = "\u{feff}prefix,site\r\n10.0.0.0/16,\"São, 東\" \n\r\n::/0,🌍\r\n".bytes
+  with_tool(() => {
+    for size in 0..=whole.size {
+      kept = whole[..size]
+      write_file("feed.csv", kept)
+      before = read_file_bytes("old.map")
+      outcome = run_command("build -o old.map overrides.csv feed.csv")
+      if kept.last() == '\n' {
+        expect outcome.exit_code == 0
+      } else {
+        expect outcome == cut_off("feed.csv", 1 + kept.count(byte => byte == '\n'))
+        expect read_file_bytes("old.map") == before
+      }
+    }
+  })
+}
+
+test "a list that isn't UTF-8 is told so, even if its line breaks end in a zero" with scenarios {
+  latin_1 = concat(["prefix,site\n::/0,S", [0xe3], "o Paulo\n"])
+  utf_16 = concat([[0xff, 0xfe], "prefix,site\r\n".bytes.flat_map(byte => [byte, 0])])
+  with_tool(() => {
+    write_file("feed.csv", each(latin_1, utf_16))
+    expect run_command("build -o old.map feed.csv") == refusal(2, "feed.csv: it isn't UTF-8 text")
+  })
+}
+
 test "addresses are looked up, and the first list has the highest priority" with scenarios {
   with_tool(() => {
     expect run_command("build -o new.map overrides.csv geo.csv").exit_code == 0
