@@ -15,8 +15,6 @@
   twice the input takes four times as long. A limit would matter if lists or maps come from outsiders.
 - **Should a name that can't be seen count as blank?** It doesn't. A cell with only a zero-width space
   is a name, and hides the rows under it. The alternative is to refuse it.
-- **Must a list end with a line break?** No, as CSV doesn't ask for one. So a list that was cut off
-  in its last cell builds, with `fr` for `fra`. Asking for one would catch most such cuts.
 - **Must two editions that give the same answers be the same file?** They are, unless their rows
   differ over ::ffff:0:0/96, where nothing is looked up. The IPv6 tree keeps what the rows say there,
   which can cost a record and up to 96 nodes, and so a wider pointer. The alternative is to merge
@@ -36,12 +34,15 @@
 6. A build that fails or is interrupted never damages the last edition, or one of the lists.
 7. A build never replaces an ordinary file that has something in it, unless that file begins as a map
    does.
+8. A list that's cut off anywhere but at the end of a line is refused.
 
 ## Other rules that a user would notice
 
 - A list is UTF-8 and begins with its header. Columns may come in any order and any case, and an
   unknown one is refused, since it may be a misspelling. There are no comments. Empty lines are
   skipped, but one with only spaces or commas is refused.
+- A list with no line break at its end, even an empty one, is told that it may have been cut off,
+  whatever else is wrong with it. But if its earlier lines aren't UTF-8, it's told that.
 - Space around a cell is dropped, though outside its quotes that can only be spaces and tabs. Names
   are otherwise compared exactly, so `FRA` isn't `fra`, and one with a control character is refused.
   FORMAT.md lists those, and they include the marks that change the direction of text.

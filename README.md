@@ -11,6 +11,9 @@ A list is CSV with a `prefix` column, and `site`, `region` or both. A blank cell
 other rows. Give the lists from highest priority to lowest. For each field, the highest list wins,
 and within that list the longest matching prefix.
 
+A list must end with a line break, LF or CRLF, so that one that was cut off is refused. A cut exactly
+at the end of a line can't be seen: that list builds, without its later rows.
+
     $ printf 'prefix,site,region\n10.0.0.0/8,fra,eu\n10.1.0.0/16,ams,\n2001:db8::/32,iad,us\n' > geo.csv
     $ printf 'prefix,site\n10.0.0.0/15,lhr\n' > overrides.csv
     $ prefixmap build -o old.map geo.csv
@@ -33,10 +36,11 @@ and within that list the longest matching prefix.
 `build` only replaces a file that's empty or begins with `PFXMAP`, as a map does even if it's damaged
 further on. To put a map in place of any other file, remove that first.
 
-With no addresses, `lookup` reads one from each line of standard input. The summaries of `build` and
-`diff` go to standard error. The exit code is 1 if `validate` finds the file invalid or `diff` finds
-a change, and 2 for a bad argument, list or address, a map that can't be used, or output that can't
-be written. A pipe that's closed early, as by `| head`, ends the printing quietly with 141.
+With no addresses, `lookup` reads one from each line of standard input, and the last needs no line
+break. The summaries of `build` and `diff` go to standard error. The exit code is 1 if `validate`
+finds the file invalid or `diff` finds a change, and 2 for a bad argument, list or address, a map
+that can't be used, or output that's refused or can't be written. A pipe that's closed early, as by
+`| head`, ends the printing quietly with 141.
 
 1.2 million scattered prefixes build in about 3 seconds and 400 MB, and two such editions compare in
 about a second. Single IPv6 addresses cost much more: 200,000 scattered ones take 1 GB to build.
@@ -50,6 +54,7 @@ read from CSV, and relies on what Stet's libraries claim of addresses, big numbe
 
 - Each field is the one from the highest-priority list that gives it, and from the longest matching
   prefix there. Nobody gets a site that no row gave them, or loses theirs by a merge.
+- A list is only accepted if its last byte is a line break.
 - A list's rows have every name on the lines that were read, each for its own prefix, and no other.
 - Rows never tie, so that rule has just one answer. A list's lines give the same rows in any order,
   and a line that's been read is refused just when it contradicts another.

@@ -7,7 +7,14 @@ import ./maps { Field, Name, Record }
 
 pub data BadList { line: Size, problem: Problem }
 
+pub data NotUtf8 {}
+
+pub NotUtf8 is Shown {
+  fn text(self) -> Text { "it isn't UTF-8 text" }
+}
+
 pub type Problem =
+  | cut_off
   | bad_csv(csv.ErrorKind)
   | bad_header
   | unknown_column(Text)
@@ -18,6 +25,7 @@ pub type Problem =
 pub BadList is Shown {
   fn text(self) -> Text {
     reason = match @problem {
+      :cut_off => "the list may have been cut off. It needs a line break at its end"
       :bad_csv(kind) => "{kind.message()}"
       :bad_header =>
         "a list begins with the header prefix,site,region (site or region may be left out)"
@@ -43,13 +51,22 @@ pub spec fn are_rows_of(rows: [Row], list: Int) -> Bool {
 }
 
 // Returns one row for each prefix, so the order of a list's lines never matters.
-pub fn parse(text: Str, list: Size) -> List<Row> fails BadList {
+pub fn parse(bytes: [u8], list: Size) -> List<Row> fails BadList | NotUtf8 {
   claim if succeeds {
-    are_rows_of(result, list) and read_rows(text, list) returned result
+    are_rows_of(result, list)
+      and bytes.utf8() is some(text)
+      and read_rows(text, list) returned result
   }
 
   // Nothing is made of a list that stops anywhere but at the end of a line.
-  claim if succeeds { text.size > 0 and text[text.size - 1] == '\n' }
+  claim if succeeds { bytes.size > 0 and bytes[bytes.size - 1] == '\n' }
+
+  // Only whole lines are decoded, since a cut can fall inside a character.
+  end = if bytes.find_last('\n') is some(at) { at + 1 } else { 0 }
+  text = bytes[..end].utf8() else fail NotUtf8 {}
+  if bytes.last() != '\n' {
+    fail BadList { line: text.count("\n") + 1, problem: :cut_off }
+  }
 
   read_rows(text, list) catch csv.ParseError(e) {
     fail BadList { line: e.line, problem: :bad_csv(e.kind) }

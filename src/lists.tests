@@ -8,7 +8,7 @@ fn refusal(text: Str) -> Text {
 }
 
 test "each line becomes a row of the given list" {
-  expect parse("prefix,site,region\n10.0.0.0/8,fra,eu\n2001:db8::1,,us", 2)
+  expect parse("prefix,site,region\n10.0.0.0/8,fra,eu\n2001:db8::1,,us\n", 2)
     == [row(2, "10.0.0.0/8", "fra", "eu"), row(2, "2001:db8::1/128", "", "us")]
   expect parse("prefix,site,region\n", 0) == []
 }
@@ -24,7 +24,7 @@ test "a spreadsheet's export is read" {
 }
 
 test "space around a quoted cell is dropped too" {
-  expect parse(`prefix, site, region` + "\n" + `::/0, fra, "Europe, West"`, 0)
+  expect parse(`prefix, site, region` + "\n" + `::/0, fra, "Europe, West"` + "\n", 0)
     == [row(0, "::/0", "fra", "Europe, West")]
 }
 
@@ -70,7 +70,7 @@ test "however its cells are written, a list says the same" (
     rows.push(row(0, cells[0], cells[1], cells[2]))
   }
 
-  expect parse(text, 0) == rows
+  expect parse(text + line_ending, 0) == rows
 }
 
 test "a prefix may be repeated if its lines agree" {
@@ -133,10 +133,15 @@ test "the order of a list's lines changes neither its map nor whether it's refus
 }
 
 test "a list needs a header with only known columns" {
-  text = each("", "10.0.0.0/8,fra,eu\n", "prefix\n::/0\n", "site,region\n")
+  text = each("\n", "10.0.0.0/8,fra,eu\n", "prefix\n::/0\n", "site,region\n")
   expect parse(text, 0) fails BadList { line: 1, problem: :bad_header }
   expect refusal("prefix,stie,region\n") == `line 1: the column "stie" isn't prefix, site or region`
   expect parse("prefix,site,Site\n", 0) fails BadList { problem: :bad_csv(:duplicate_column), .. }
+}
+
+test "a list needs a line break at its end, even if it's empty or only a header" {
+  text = each("", "prefix,site", "prefix,site\r")
+  expect parse(text, 0) fails BadList { line: 1, problem: :cut_off }
 }
 
 test "a bad line is refused by its number" {

@@ -42,7 +42,6 @@ claim never uses files except [
   io.open,
   io.File.read_exact,
   io.read,
-  io.read_text,
   io.save,
 ]
 
@@ -161,9 +160,9 @@ fn read_lists(files: [cli.File]) -> List<Row> {
   // Each file's rows have its place among the arguments as their priority, and there are no others.
   claim if succeeds {
     every list, file in files {
-      any io.read_text(path, _) returned text {
+      any io.read(path, _) returned bytes {
         path == file.path()
-          and lists.parse(text, list) returns parsed
+          and lists.parse(bytes, list) returns parsed
           and result.filter(row => row.list == list) == parsed
       }
     }
@@ -180,15 +179,15 @@ fn read_lists(files: [cli.File]) -> List<Row> {
     invariant compiler.has_no_ties(rows)
       and every row in rows { row.list < list and row.block.is_standard() }
     invariant every done in 0..list {
-      any io.read_text(path, _) returned text {
+      any io.read(path, _) returned bytes {
         path == files[done].path()
-          and lists.parse(text, done) returns parsed
+          and lists.parse(bytes, done) returns parsed
           and rows.filter(row => row.list == done) == parsed
       }
     }
 
-    text = io.read_text(file.path())
-    rows.append(lists.parse(text, list) catch e { fail Trouble { message: "{file.text()}: {e}" } })
+    bytes = io.read(file.path())
+    rows.append(lists.parse(bytes, list) catch e { fail Trouble { message: "{file.text()}: {e}" } })
   }
 
   rows

@@ -13,11 +13,13 @@ const geo = """
   10.1.0.0/16,ams,
   2001:db8::/32,iad,us
   """
+  + "\n"
 
 const overrides = """
   prefix,site
   10.0.0.0/15,lhr
   """
+  + "\n"
 
 // Runs a test's commands on a machine with two lists, and an edition that's built from one of them.
 fn with_tool(scene: fn()) {
