@@ -148,6 +148,16 @@ test "a reserved range's row can't take all of IPv4" with scenarios {
   })
 }
 
+test "a default for everyone is still written as 0.0.0.0/0 and ::/0" with scenarios {
+  with_tool(() => {
+    write_file("default.csv", "prefix,site\n0.0.0.0/0,fra\n::/0,fra\n")
+    write_file("edge.map", "")
+    expect run_command("build -o edge.map default.csv").exit_code == 0
+    expect run_command("lookup edge.map 8.8.8.8 ::1")
+      == printed(0, "address,site,region\n8.8.8.8,fra,\n::1,fra,")
+  })
+}
+
 fn cut_off(name: Str, line: Int) -> CommandResult {
   refusal(
     2,
