@@ -2,23 +2,8 @@
 
 ## Open questions about the spec
 
-- **Does a blank field hide what's under it?** Taken as no. Each field is decided only among the
-  rows that give it, so a blank site falls back on a shorter prefix of the same list, and then on
-  the lower lists. A list therefore can't take an assignment away.
-- **Has an address "moved" if only its region changed?** Taken as yes. A comparison lists every
-  change of assignment, and shows both fields, before and after.
-- **Is ::ffff:192.0.2.1 the same address as 192.0.2.1?** Taken as yes, since that's how a dual-stack
-  server sees an IPv4 visitor. So no IPv6 prefix covers it, not even ::/0, and a comparison counts
-  it once, as IPv4.
-- **How long may a name be?** There's no limit. `build` and `diff` go over a name once for each block
-  that has it, so a 400 KB name over 20,000 prefixes takes 6 seconds to build and 3 to compare, and
-  twice the input takes four times as long. A limit would matter if lists or maps come from outsiders.
-- **Should a name that can't be seen count as blank?** It doesn't. A cell with only a zero-width space
-  is a name, and hides the rows under it. The alternative is to refuse it.
-- **Must two editions that give the same answers be the same file?** They are, unless their rows
-  differ over ::ffff:0:0/96, where nothing is looked up. The IPv6 tree keeps what the rows say there,
-  which can cost a record and up to 96 nodes, and so a wider pointer. The alternative is to merge
-  that block with its neighbor, though their records differ.
+- **May a build replace an empty file that it can't read?** Taken as yes. Its size shows that there's
+  nothing to lose, and /dev/stdout may lead to one that only the shell could open.
 
 ## Rules that must always hold
 
@@ -35,6 +20,8 @@
 7. A build never replaces an ordinary file that has something in it, unless that file begins as a map
    does.
 8. A list that's cut off anywhere but at the end of a line is refused.
+9. Lists that are accepted build the same bytes as they did in earlier releases, and a map that was
+   valid stays valid.
 
 ## Other rules that a user would notice
 
@@ -46,6 +33,13 @@
 - Space around a cell is dropped, though outside its quotes that can only be spaces and tabs. Names
   are otherwise compared exactly, so `FRA` isn't `fra`, and one with a control character is refused.
   FORMAT.md lists those, and they include the marks that change the direction of text.
+- A blank field falls through to the rows under it: a shorter prefix of the same list, and then the
+  lower lists. So a list can't take an assignment away.
+- Names have no limit on their length. `build` and `diff` go over a name once for each block that
+  has it, so a very long name on many prefixes is slow.
+- A name that can't be seen, such as a zero-width space, is still a name, and hides the rows under it.
+- ::ffff:a.b.c.d is the IPv4 address a.b.c.d. So no IPv6 prefix covers it, not even ::/0, and a
+  comparison counts it once, as IPv4.
 - A bare address in a list is a /32 or a /128. A prefix with bits set after its length is refused.
 - A row for ::ffff:0:0/96 is refused, however it's spelled and even if its names are blank. All of
   IPv4 is written 0.0.0.0/0. A longer prefix in that block, such as ::ffff:10.0.0.0/104, is IPv4.
@@ -54,13 +48,14 @@
 - If the output is a link, the file that it leads to is judged and replaced. It may be /dev/null, or
   /dev/stdout, which is written directly, but not a named pipe. A file behind /dev/stdout is judged
   like any other.
-- The output is judged just before it's saved, so a bad list is reported first. A file that can't be
-  read is refused, unless its size shows that it's empty.
+- The output is judged just before it's saved, so a bad list is reported first.
 - The IPv4 and IPv6 trees are separate, so a default for everyone takes both 0.0.0.0/0 and ::/0.
 - An address with no assignment isn't an error, and is printed with blank fields.
 - `lookup` reports an address that it can't read, answers the rest, and exits with 2.
 - `lookup` and `diff` validate the whole of each map before they print anything.
 - `diff` lists the largest blocks that it can, in order of address, with IPv4 first. Gaining or
-  losing an assignment is a change.
+  losing an assignment is a change, and so is a change of region alone.
+- Two editions may differ as files over ::ffff:0:0/96, though they give the same answers. The IPv6
+  tree keeps what the rows say there, which can cost a record, up to 96 nodes and a wider pointer.
 - An IPv6 block around ::ffff:0:0/96 is counted without those 2^32 addresses, and they never split
   one. So a change to ::fffe:0:0/96 is listed as ::fffe:0:0/95.

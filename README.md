@@ -49,8 +49,8 @@ about a second. Single IPv6 addresses cost much more: 200,000 scattered ones tak
 
 ## How sure it is
 
-**Proved,** for every address and any lists. Each proof starts from a list's lines once they've been
-read from CSV, and relies on what Stet's libraries claim of addresses, big numbers, bits and CRCs.
+**Proved,** for every address and any lists. The proofs leave out how a list's CSV is read into
+lines, and rely on what Stet's libraries claim of addresses, big numbers, bits and CRCs.
 
 - Each field is the one from the highest-priority list that gives it, and from the longest matching
   prefix there. Nobody gets a site that no row gave them, or loses theirs by a merge.
@@ -87,7 +87,8 @@ width, the writer isn't. If it slipped, the build would stop with nothing saved.
 **Only tested:**
 
 - Reading a list's CSV into lines, and writing a prefix as text.
-- That good lists and maps are accepted, and that `lookup` answers every address in turn.
+- That good lists, maps and outputs are accepted, and that `lookup` answers every address in turn.
+- What a refusal says, and the line that it names.
 - That changed blocks are in order and as large as they can be.
 - That records and nodes are numbered as FORMAT.md says, and that none is unused.
 - That damage to a file shows up in its checksum or its shape.
