@@ -2,8 +2,8 @@
 
 ## Open questions about the spec
 
-- **May a build replace an empty file that it can't read?** Taken as yes. Its size shows that there's
-  nothing to lose, and /dev/stdout may lead to one that only the shell could open.
+- **Should `impact` refuse traffic that has no site in either edition?** Taken as no, since only
+  traffic with no requests is to be refused. It prints the blank row alone, and exits with 0.
 
 ## Rules that must always hold
 
@@ -22,6 +22,11 @@
 8. A list that's cut off anywhere but at the end of a line is refused.
 9. Lists that are accepted build the same bytes as they did in earlier releases, and a map that was
    valid stays valid.
+10. `impact` counts every request exactly once in each edition, at the site that `lookup` gives its
+    address, whatever the shapes of the trees or the order of the rows.
+11. For each site, before + gained − lost = after, and its moves in and out add up to its gained and
+    lost.
+12. `impact` never exits with 0 when there's a problem.
 
 ## Other rules that a user would notice
 
@@ -48,14 +53,23 @@
 - If the output is a link, the file that it leads to is judged and replaced. It may be /dev/null, or
   /dev/stdout, which is written directly, but not a named pipe. A file behind /dev/stdout is judged
   like any other.
+- A build may replace an empty file that it can't read.
 - The output is judged just before it's saved, so a bad list is reported first.
 - The IPv4 and IPv6 trees are separate, so a default for everyone takes both 0.0.0.0/0 and ::/0.
 - An address with no assignment isn't an error, and is printed with blank fields.
 - `lookup` reports an address that it can't read, answers the rest, and exits with 2.
-- `lookup` and `diff` validate the whole of each map before they print anything.
+- `lookup`, `diff` and `impact` validate the whole of each map before they print anything.
 - `diff` lists the largest blocks that it can, in order of address, with IPv4 first. Gaining or
   losing an assignment is a change, and so is a change of region alone.
 - Two editions may differ as files over ::ffff:0:0/96, though they give the same answers. The IPv6
   tree keeps what the rows say there, which can cost a record, up to 96 nodes and a wider pointer.
 - An IPv6 block around ::ffff:0:0/96 is counted without those 2^32 addresses, and they never split
   one. So a change to ::fffe:0:0/96 is listed as ::fffe:0:0/95.
+- Traffic and capacity files are read by a list's rules for text, headers, cells, prefixes and names,
+  and need both of their columns. A number may have leading zeros, but can't be blank.
+- A traffic row's addresses are those that `diff` would count, so its requests skip ::ffff:0:0/96.
+- A row with 0 requests is checked like any other, but doesn't put its site in the answer.
+- A capacity file may have no rows. A site that's repeated in it is refused even if the numbers agree.
+- `impact` stops at the first bad file, in the order OLD, NEW, TRAFFIC and capacities.
+- `impact` prints its summary in the same words for any numbers, as in `1 of 1 requests move`. The
+  problems follow it in order of site, and each line begins with the problem's word.
