@@ -61,6 +61,10 @@ pub fn parse(bytes: [u8], list: Size) -> List<Row> fails BadList | NotUtf8 {
   // Nothing is made of a list that stops anywhere but at the end of a line.
   claim if succeeds { bytes.size > 0 and bytes[bytes.size - 1] == '\n' }
 
+  read_rows(whole_text(bytes), list)
+}
+
+pub fn whole_text(bytes: [u8]) -> Str fails BadList | NotUtf8 {
   // Only whole lines are decoded, since a cut can fall inside a character.
   end = if bytes.find_last('\n') is some(at) { at + 1 } else { 0 }
   text = bytes[..end].utf8() else fail NotUtf8 {}
@@ -68,9 +72,26 @@ pub fn parse(bytes: [u8], list: Size) -> List<Row> fails BadList | NotUtf8 {
     fail BadList { line: text.count("\n") + 1, problem: :cut_off }
   }
 
-  read_rows(text, list) catch csv.ParseError(e) {
-    fail BadList { line: e.line, problem: :bad_csv(e.kind) }
-  }
+  text
+}
+
+pub fn strict_csv(text: Str) -> Text {
+  csv.repair(text, ',', csv.Leniency { trim_around_quotes: true })
+}
+
+// Reads the header, and leaves its names in lower case with no space around them.
+pub fn read_header(strict: Str) -> csv.Reader fails BadList {
+  var reader = csv.named_reader(strict, ',') catch e { fail bad_csv(e) }
+  reader.rename_columns(name => unicode.trim(name).lower_ascii()) catch e { fail bad_csv(e) }
+  reader
+}
+
+pub fn next_line(edit reader: csv.Reader) -> Bool fails BadList {
+  reader.next() catch e { fail bad_csv(e) }
+}
+
+fn bad_csv(error: csv.ParseError) -> BadList {
+  BadList { line: error.line, problem: :bad_csv(error.kind) }
 }
 
 fn read_rows(text: Str, list: Size) -> List<Row> {
@@ -91,13 +112,12 @@ fn read_rows(text: Str, list: Size) -> List<Row> {
     }
   }
 
-  strict = csv.repair(text, ',', csv.Leniency { trim_around_quotes: true })
-  var reader = csv.named_reader(strict, ',')
-  reader.rename_columns(name => unicode.trim(name).lower_ascii())
+  strict = strict_csv(text)
+  var reader = read_header(strict)
   check_header(reader.names) catch problem { fail BadList { line: reader.line, problem } }
 
   var contents = Contents {}
-  while reader.next() {
+  while next_line(edit reader) {
     invariant every read_line returned line { contents.lines.has(line) }
     invariant every line in contents.lines { read_line returned line }
 
@@ -170,12 +190,15 @@ fn Contents.rows(self, list: Size) -> List<Row> {
 fn read_line(reader: csv.Reader) -> Line fails Problem {
   claim if succeeds { result.block.is_standard() }
 
-  prefix = unicode.trim(reader.get("prefix") else panic("the header has a prefix column"))
-  block = blocks.parse_block(prefix) catch e { fail :bad_prefix(prefix, e) }
   Line {
-    block,
+    block: read_block(reader),
     record: Record { site: read_name(reader, :site), region: read_name(reader, :region) },
   }
+}
+
+pub fn read_block(reader: csv.Reader) -> Block fails Problem {
+  prefix = unicode.trim(reader.get("prefix") else panic("the header has a prefix column"))
+  blocks.parse_block(prefix) catch e { fail :bad_prefix(prefix, e) }
 }
 
 spec fn Line.contradicts(self, other: Line) -> Bool {
