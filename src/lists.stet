@@ -1,9 +1,15 @@
 // Reads a list of prefixes: CSV with a prefix column, and a site column, a region column or both.
+// Other files that are read by a list's rules share its steps and its problems.
 import csv
 import unicode
 import ./blocks { BadPrefix, Block }
 import ./compiler { Row }
 import ./maps { Field, Name, Record }
+
+const max_count = 1_000_000_000_000_000_000
+
+// A number of requests, as a file may give it.
+pub type Count = Int where 0 <= it <= max_count
 
 pub data BadList { line: Size, problem: Problem }
 
@@ -21,6 +27,8 @@ pub type Problem =
   | bad_prefix(Text, BadPrefix)
   | bad_name(Field)
   | conflict(Block, Field, earlier: Name, later: Name)
+  | wrong_columns(Text, Text)
+  | bad_count(column: Text, cell: Text)
 
 pub BadList is Shown {
   fn text(self) -> Text {
@@ -39,6 +47,10 @@ pub BadList is Shown {
       :conflict(block, field, earlier, later) => {
         "{block} has the {field.name} \"{later}\" here, but \"{earlier}\" earlier in this list"
       }
+      :wrong_columns(first, second) =>
+        "the header has to have just the columns {first} and {second}"
+      :bad_count(column, cell) =>
+        "{column} has to be digits alone, from 0 to 10^18, and not \"{cell}\""
     }
 
     "line {@line}: {reason}"
@@ -135,6 +147,12 @@ fn check_header(names: [Text]) fails Problem {
   }
 }
 
+pub fn check_columns(reader: csv.Reader, first: Str, second: Str) fails BadList {
+  if reader.names.size != 2 or not reader.names.has(first) or not reader.names.has(second) {
+    fail BadList { line: reader.line, problem: :wrong_columns(first, second) }
+  }
+}
+
 data Line { block: Block, record: Record }
 
 // Whether the record has each name that the line gives.
@@ -199,6 +217,12 @@ fn read_line(reader: csv.Reader) -> Line fails Problem {
 pub fn read_block(reader: csv.Reader) -> Block fails Problem {
   prefix = unicode.trim(reader.get("prefix") else panic("the header has a prefix column"))
   blocks.parse_block(prefix) catch e { fail :bad_prefix(prefix, e) }
+}
+
+pub fn read_count(reader: csv.Reader, column: Str) -> Count fails Problem {
+  cell = unicode.trim(reader.get(column) else panic("the header has the column"))
+  number = cell.parse_digits(10) else fail :bad_count(column, cell)
+  Count.of(number) else fail :bad_count(column, cell)
 }
 
 spec fn Line.contradicts(self, other: Line) -> Bool {
