@@ -71,12 +71,12 @@ pub fn compare(earlier: PrefixMap, later: PrefixMap) -> List<Change> {
 }
 
 // How far a walk has come in one edition.
-type Place { map: read PrefixMap, pointer: Pointer }
+pub data Place { map: read PrefixMap, pointer: Pointer }
 
-fn top(map: PrefixMap, family: Family) -> Place { Place { map, pointer: map.root(family) } }
+pub fn top(map: PrefixMap, family: Family) -> Place { Place { map, pointer: map.root(family) } }
 
 // A record stands for both halves of its block, so it waits there for the other tree.
-fn Place.step(self, bit: Bool) -> Place {
+pub fn Place.step(self, bit: Bool) -> Place {
   match @pointer {
     :record(_) => self
     :node(index) => Place { map: @map, pointer: @map.nodes[index].child(bit) }

@@ -206,3 +206,84 @@ pub fn total(moved: [Moved], is_ipv4: Bool) -> Nat {
   for block in moved.filter(block => block.is_ipv4 == is_ipv4) { sum = sum.add(block.count) }
   sum
 }
+
+pub type Few = Int where 0 <= it <= 9
+pub type Many = Int where 0 <= it <= 1_000_000_000_000_000_000
+pub type Requests = few(Few) | many(Many) | nearly_most(Few)
+
+// A row of traffic. Only its line's block matters.
+pub data Visit { line: Line, requests: Requests }
+
+pub type Visits = List<Visit> where it.size <= 5
+
+pub fn Visit.count(self) -> Int {
+  match @requests {
+    :few(count) => count
+    :many(count) => count
+    :nearly_most(short) => 1_000_000_000_000_000_000 - short
+  }
+}
+
+pub fn traffic_text(visits: [Visit]) -> Text {
+  var text = "prefix,requests\n"
+  for visit in visits {
+    text.add("{prefix_of(respelled([visit.line])[0].spelling())},{visit.count()}\n")
+  }
+
+  text
+}
+
+fn size_of(block: Str) -> Nat { Nat.from_u64(2).pow(full_size(block) - block.size) }
+
+// The ticket's rule: request i of N comes from i × S ÷ N places after the first address.
+fn place_of(request: Int, requests: Int, size: Nat) -> Nat {
+  division = Nat.from_u64(u64(request)).mul(size).div_rem(Nat.from_u64(u64(requests)))
+  (division else panic("the row has a request")).quotient
+}
+
+// Searches for the first request that comes from `place` or after it.
+fn first_request_from(place: Nat, requests: Int, size: Nat) -> Int {
+  var low = 0, high = requests
+  while low < high {
+    middle = (low + high) / 2
+    if place_of(middle, requests, size).compare(place) < 0 {
+      low = middle + 1
+    } else {
+      high = middle
+    }
+  }
+
+  low
+}
+
+// Some requests, with their site in each edition.
+pub data Flow { was: Text, now: Text, requests: i128 }
+
+// Returns a flow for each piece of each row that any request comes from.
+pub fn flows(earlier: [Line], later: [Line], visits: [Visit]) -> List<Flow> {
+  (was, now) = (ranked(earlier), ranked(later))
+  all_pieces = pieces(was + now + ranked(visits.map(visit => visit.line)))
+  var found = List<Flow>()
+  for visit in visits {
+    block = visit.line.block()
+    inside = all_pieces.filter(piece => piece.starts_with(block))
+    var size = Nat.zero(), place = Nat.zero(), first = 0
+    for piece in inside { size = size.add(size_of(piece)) }
+    for piece in inside {
+      place = place.add(size_of(piece))
+      end = first_request_from(place, visit.count(), size)
+      if end > first {
+        (old_record, new_record) = (assignment(was, piece), assignment(now, piece))
+        found.push(Flow {
+          was: old_record.cut(',').0,
+          now: new_record.cut(',').0,
+          requests: end - first,
+        })
+      }
+
+      first = end
+    }
+  }
+
+  found
+}

@@ -1,0 +1,59 @@
+import ./compiler { compile }
+import ./lists
+import ./samples { row }
+import ./wide_model { Line, Lines, Visits }
+
+fn counted(earlier: [compiler.Row], later: [compiler.Row], lines: Str) -> List<Text> {
+  (first, second) = (compile(earlier), compile(later))
+  flows = count(first, second, traffic.parse("prefix,requests\n{lines}\n"))
+  flows.map((route, requests) => "{route.was},{route.now},{requests}").sorted()
+}
+
+test "a row that straddles sites is shared between them" {
+  coarse = [row(0, "10.0.0.0/8", "fra", "")]
+  fine = [row(0, "10.2.0.51", "ams", ""), row(0, "10.2.0.128/25", "fra", "eu")]
+  expect counted(coarse, fine, "10.2.0.0/24,5") == ["fra,,2", "fra,ams,1", "fra,fra,2"]
+  expect counted(fine, coarse, "10.2.0.0/24,5") == [",fra,2", "ams,fra,1", "fra,fra,2"]
+}
+
+test "a site that no request comes from has no route" {
+  sites = [row(0, "10.2.0.52", "ams", ""), row(0, "11.0.0.0/8", "fra", "")]
+  expect counted(sites, sites, "10.2.0.0/24,5\n11.0.0.0/8,0") == [",,5"]
+}
+
+test "what a tree holds for the IPv6 spellings of IPv4 gets no request" {
+  roundabout = [row(0, "::fffe:0:0/95", "ams", ""), row(0, "::fffe:0:0/96", "fra", "")]
+  ipv4 = [row(0, "0.0.0.0/0", "lhr", "")]
+  expect counted(roundabout, ipv4, "::fffe:0:0/95,4\n::ffff:0:0/97,3") == [",lhr,3", "fra,,4"]
+}
+
+fn map_of(lines: [Line]) -> PrefixMap {
+  allowed = wide_model.respelled(lines)
+  var rows = List<compiler.Row>()
+  for list in 0..3 {
+    rows.append(lists.parse(wide_model.list_text(allowed, list), list))
+  }
+
+  compile(rows)
+}
+
+test "in both families and at any depth, the flows are the wide model's" (
+  kept: Lines,
+  dropped: Lines,
+  added: Lines,
+  visits: Visits,
+) {
+  if visits.all(visit => visit.count() == 0) { return }
+  earlier = wide_model.without_repeats(dropped + kept)
+  later = wide_model.without_repeats(added + kept)
+  modeled = wide_model.flows(earlier, later, visits)
+  var expected = Map<Route, i128>()
+  for flow in modeled {
+    expected.get_or_insert(Route { was: flow.was, now: flow.now }, 0) += flow.requests
+  }
+
+  (first, second) = (map_of(earlier), map_of(later))
+  rows = traffic.parse(wide_model.traffic_text(visits))
+  expect count(first, second, rows) == expected
+  expect count(first, second, rows.reversed()) == expected
+}
