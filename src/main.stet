@@ -5,11 +5,14 @@ import system
 import ./blocks { Family }
 import ./changes { Change }
 import ./compiler { Row }
+import ./flows
+import ./impact { Site }
 import ./layout
 import ./lists
 import ./map_files
 import ./maps { PrefixMap }
 import ./output
+import ./traffic
 
 // Compiles prioritized lists of address prefixes into a map file, and inspects such files.
 type Command =
@@ -18,6 +21,8 @@ type Command =
   | lookup(map: cli.File, addresses: List<Text>)
   | validate(map: cli.File)                     // check a map, and exit with 1 if it's invalid
   | diff(old_map: cli.File, new_map: cli.File)  // list the changed blocks, and exit with 1 if any
+  // count the requests that each site gains and loses, and exit with 1 if there's a problem
+  | impact(old_map: cli.File, new_map: cli.File, traffic: cli.File)
 
 type ListFiles = List<cli.File> where it.size > 0
 
@@ -98,6 +103,12 @@ fn run(command: Command) -> u8 {
       :diff(old_file, new_file) => any diff(earlier, later) returned code {
         load(old_file) returned earlier and load(new_file) returned later and code == result
       }
+      :impact(old_file, new_file, traffic_file) => any assess(earlier, later, rows) returned code {
+        load(old_file) returned earlier
+          and load(new_file) returned later
+          and read_traffic(traffic_file) returned rows
+          and code == result
+      }
     }
   }
 
@@ -106,6 +117,8 @@ fn run(command: Command) -> u8 {
     :lookup(map_file, addresses) => lookup(load(map_file), addresses)
     :validate(map_file) => validate(map_file)
     :diff(old_file, new_file) => diff(load(old_file), load(new_file))
+    :impact(old_file, new_file, traffic_file) =>
+      assess(load(old_file), load(new_file), read_traffic(traffic_file))
   }
 }
 
@@ -296,6 +309,34 @@ fn print_changes(found: [Change]) {
   io.with_stdout(print => {
     print(output.diff_header)
     for change in found { print(output.diff_line(change)) }
+  })
+}
+
+fn read_traffic(file: cli.File) -> List<traffic.Row> {
+  bytes = io.read(file.path())
+  traffic.parse(bytes) catch e { fail Trouble { message: "{file.text()}: {e}" } }
+}
+
+fn assess(earlier: PrefixMap, later: PrefixMap, rows: [traffic.Row]) -> u8 {
+  sites = impact.sites(flows.count(earlier, later, rows))
+  print_sites(sites)
+  io.print_error(output.impact_summary(sites))
+
+  var exit_code: u8 = 0
+  for site in sites {
+    if site.problem() is some(problem) {
+      io.print_error(output.problem_message(site, problem))
+      exit_code = exit_no
+    }
+  }
+
+  exit_code
+}
+
+fn print_sites(sites: [Site]) {
+  io.with_stdout(print => {
+    print(output.sites_header)
+    for site in sites { print(output.site_line(site)) }
   })
 }
 

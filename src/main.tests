@@ -358,6 +358,133 @@ test "in both families and at any depth, diff agrees with the wide model" (
   )
 }
 
+// Adds the editions from the ticket that asked for `impact`, and a day's and a night's traffic.
+fn with_editions(scene: fn()) {
+  common = """
+    prefix,site,region
+    10.0.0.0/8,fra,eu
+    10.1.0.0/16,ams,
+    172.16.0.0/12,iad,us
+    2001:db8::/32,iad,us
+    ::fffe:0:0/96,ams,eu
+    """
+
+  with_tool(() => {
+    write_file("geo.csv", "{common}\n192.0.2.0/24,iad,us\n")
+    write_file("geo2.csv", "{common}\n192.0.2.0/24,,us\n")
+    write_lines(
+      "overrides.csv",
+      """
+        prefix,site,region
+        10.0.0.0/15,lhr,
+        10.2.0.128/25,ams,
+        172.16.0.0/12,,ca
+        2001:db8:8000::/33,fra,
+        """,
+    )
+    write_lines(
+      "day.csv",
+      """
+        prefix,requests
+        10.0.5.0/24,100
+        10.1.2.3,40
+        ::ffff:10.1.2.3,2
+        10.2.0.0/24,5
+        172.16.0.0/16,70
+        2001:db8::/32,9
+        198.51.100.0/24,6
+        192.0.2.0/24,0
+        """,
+    )
+    write_file(
+      "night.csv",
+      "requests,prefix\r\n8,10.0.0.0/14\r\n2,192.0.2.0/24\r\n1,10.2.0.0/24\r\n3,2001:db8:ffff::/48\r\n",
+    )
+    expect run_command("build -o old.map geo.csv").exit_code == 0
+    expect run_command("build -o new.map overrides.csv geo2.csv").exit_code == 0
+    scene()
+  })
+}
+
+fn write_lines(name: Str, lines: Str) { write_file(name, "{lines}\n") }
+
+test "impact says what each site gains and loses, and a new region isn't a move" with scenarios {
+  with_editions(() => {
+    expect run_command("impact old.map new.map day.csv") == CommandResult {
+      ..printed(0, """
+        site,before,gained,lost,after,problem
+        ,6,0,0,6,
+        ams,42,2,42,2,
+        fra,105,4,102,7,
+        iad,79,0,4,75,
+        lhr,0,142,0,142,
+        """),
+      stderr: "148 of 232 requests move\n",
+    }
+  })
+}
+
+test "requests that lose their site are stranded, even if as many others gain one" with scenarios {
+  with_tool(() => {
+    write_file("other.csv", "prefix,site\n11.0.0.0/8,fra\n")
+    write_file("day.csv", "prefix,requests\n10.0.0.0/7,2\n")
+    expect run_command("build -o new.map other.csv").exit_code == 0
+    expect run_command("impact old.map new.map day.csv") == CommandResult {
+      ..printed(1, "site,before,gained,lost,after,problem\n,1,1,1,1,stranded\nfra,1,1,1,1,"),
+      stderr: "2 of 2 requests move\nstranded: 1 would be left with no site\n",
+    }
+  })
+}
+
+test "impact's totals are exact beyond 64 bits" with scenarios {
+  with_editions(() => {
+    rows = "10.0.0.0/15,1000000000000000000\n".repeat(19)
+    write_file("year.csv", "prefix,requests\n{rows}::fffe:0:0/95,4\n")
+    expect run_command("impact old.map new.map year.csv") == CommandResult {
+      ..printed(0, """
+        site,before,gained,lost,after,problem
+        ams,9500000000000000004,0,9500000000000000000,4,
+        fra,9500000000000000000,0,9500000000000000000,0,
+        lhr,0,19000000000000000000,0,19000000000000000000,
+        """),
+      stderr: "19000000000000000000 of 19000000000000000004 requests move\n",
+    }
+  })
+}
+
+test "sites are in order of their names' bytes, and are quoted as CSV" with scenarios {
+  with_tool(() => {
+    write_file("odd.csv", "prefix,site\n::1,é\n::2,a\n::3,\"a, b\"\n::4,Z\n::5,a b\n::6,!\n")
+    write_file("day.csv", "prefix,requests\n::/125,8\n")
+    expect run_command("build -o new.map odd.csv").exit_code == 0
+    expect run_command("impact old.map new.map day.csv") == CommandResult {
+      ..printed(0, """
+        site,before,gained,lost,after,problem
+        ,8,0,6,2,
+        !,0,1,0,1,
+        Z,0,1,0,1,
+        a,0,1,0,1,
+        a b,0,1,0,1,
+        "a, b",0,1,0,1,
+        é,0,1,0,1,
+        """),
+      stderr: "6 of 8 requests move\n",
+    }
+  })
+}
+
+test "bad traffic gives no answer" with scenarios {
+  with_editions(() => {
+    write_file("cut.csv", "prefix,requests\n10.0.5.0/24,100\n10.1.2.0/24,4")
+    expect run_command("impact old.map new.map cut.csv") == cut_off("cut.csv", 3)
+    write_file("idle.csv", "prefix,requests\n10.0.5.0/24,0\n")
+    expect run_command("impact old.map new.map idle.csv")
+      == refusal(2, "idle.csv: it has no requests, so any edition would pass")
+    expect run_command("impact old.map new.map x.csv")
+      == refusal(2, "x.csv: no such file or folder")
+  })
+}
+
 test "a damaged map gives no answers" with scenarios {
   with_tool(() => {
     var bytes = read_file_bytes("old.map") else panic("it was built")
@@ -367,6 +494,9 @@ test "a damaged map gives no answers" with scenarios {
     expect run_command("lookup bad.map 10.0.0.1") == refused
     expect run_command("diff bad.map old.map") == refused
     expect run_command("diff old.map bad.map") == refused
+    write_file("day.csv", "prefix,requests\n10.0.0.1,1\n")
+    expect run_command("impact bad.map old.map day.csv") == refused
+    expect run_command("impact old.map bad.map day.csv") == refused
   })
 }
 

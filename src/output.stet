@@ -1,6 +1,7 @@
-// Writes what the lookup and diff commands print.
+// Writes what the lookup, diff and impact commands print.
 import csv
 import ./changes { Change }
+import ./impact { Problem, Site }
 import ./maps { Record }
 
 spec fn cell(text: Str) -> [u8] { csv.format_cell(text, false, ',') }
@@ -51,6 +52,29 @@ pub fn diff_summary(found: [Change]) -> Text {
   ipv4 = changes.address_count(found, :ipv4).decimal()
   ipv6 = changes.address_count(found, :ipv6).decimal()
   "{found.size.with_noun("block", "blocks")} changed: {ipv4} IPv4 and {ipv6} IPv6 addresses"
+}
+
+pub const sites_header = "site,before,gained,lost,after,problem\n"
+
+pub fn site_line(site: Site) -> Text {
+  csv_line([
+    site.name,
+    "{site.before}",
+    "{site.gained}",
+    "{site.lost}",
+    "{site.after}",
+    site.problem()?.name else "",
+  ])
+}
+
+pub fn impact_summary(sites: [Site]) -> Text {
+  "{sites.sum(site => site.lost)} of {sites.sum(site => site.before)} requests move"
+}
+
+pub fn problem_message(site: Site, problem: Problem) -> Text {
+  match problem {
+    :stranded => "stranded: {site.gained} would be left with no site"
+  }
 }
 
 fn csv_line(cells: [Text]) -> Text {

@@ -38,8 +38,6 @@ pub fn Row.requests_before(self, address: Address) -> Int {
   if @block.covers(ipv4_mapped) { @share_around_mapped(address) } else { @share(address) }
 }
 
-const word: i128 = 1 << 64
-
 // Nearly every block's size is a power of two, which needs no big numbers. As a 128-bit number, an
 // IPv4 address makes both P and S 2^96 times larger, so the answer is the same.
 fn Row.share(self, address: Address) -> Int {

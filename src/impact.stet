@@ -1,0 +1,27 @@
+// Works out what each site gains and loses by a new edition, and whether it can cope.
+import ./flows { Route }
+
+// A site's requests. Those that have no site share one with a blank name.
+pub data Site { name: Str, before: i128 = 0, gained: i128 = 0, lost: i128 = 0, after: i128 = 0 }
+
+pub type Problem = stranded
+
+// Returns each site that has requests in either edition, in order of name.
+pub fn sites(routes: Map<Route, i128>) -> List<Site> {
+  var by_name = Map<Str, Site>()
+  for route, requests in routes {
+    moved = if route.was == route.now { 0 } else { requests }
+    edit source = by_name.get_or_insert(route.was, Site { name: route.was })
+    source.before += requests
+    source.lost += moved
+    edit target = by_name.get_or_insert(route.now, Site { name: route.now })
+    target.gained += moved
+    target.after += requests
+  }
+
+  by_name.values().sorted_by(site => site.name)
+}
+
+pub fn Site.problem(self) -> Problem? {
+  if @name.is_empty() and @gained > 0 { :stranded } else { none }
+}
