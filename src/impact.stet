@@ -4,6 +4,9 @@ import ./flows { Route }
 // A site's requests. Those that have no site share one with a blank name.
 pub data Site { name: Str, before: i128 = 0, gained: i128 = 0, lost: i128 = 0, after: i128 = 0 }
 
+// The requests that go from one site to a different one.
+pub data Move { route: Route, requests: i128 }
+
 pub type Problem = stranded
 
 // Returns each site that has requests in either edition, in order of name.
@@ -20,6 +23,14 @@ pub fn sites(routes: Map<Route, i128>) -> List<Site> {
   }
 
   by_name.values().sorted_by(site => site.name)
+}
+
+// Returns the largest first, and breaks ties by the old site and then the new one.
+pub fn moves(routes: Map<Route, i128>) -> List<Move> {
+  routes
+    .map((route, requests) => Move { route, requests })
+    .filter(move => move.route.was != move.route.now)
+    .sorted_by(move => (-move.requests, move.route.was, move.route.now))
 }
 
 pub fn Site.problem(self) -> Problem? {

@@ -6,7 +6,7 @@ import ./blocks { Family }
 import ./changes { Change }
 import ./compiler { Row }
 import ./flows
-import ./impact { Site }
+import ./impact { Move, Site }
 import ./layout
 import ./lists
 import ./map_files
@@ -22,7 +22,7 @@ type Command =
   | validate(map: cli.File)                     // check a map, and exit with 1 if it's invalid
   | diff(old_map: cli.File, new_map: cli.File)  // list the changed blocks, and exit with 1 if any
   // count the requests that each site gains and loses, and exit with 1 if there's a problem
-  | impact(old_map: cli.File, new_map: cli.File, traffic: cli.File)
+  | impact(old_map: cli.File, new_map: cli.File, traffic: cli.File, Impact)
 
 type ListFiles = List<cli.File> where it.size > 0
 
@@ -30,8 +30,13 @@ data Build {
   out: cli.File,  // where to save the map
 }
 
+data Impact {
+  moves: Bool,  // list the requests that move between each two sites instead
+}
+
 Command is cli.Cli
 Build is cli.Cli { out as "-o --out MAP" }
+Impact is cli.Cli
 
 // As with diff and grep, 1 means that the answer is no, and 2 that there's no answer.
 const exit_no: u8 = 1
@@ -103,10 +108,13 @@ fn run(command: Command) -> u8 {
       :diff(old_file, new_file) => any diff(earlier, later) returned code {
         load(old_file) returned earlier and load(new_file) returned later and code == result
       }
-      :impact(old_file, new_file, traffic_file) => any assess(earlier, later, rows) returned code {
+      :impact(old_file, new_file, traffic_file, options) => any assess(
+        earlier, later, rows, shows_moves,
+      ) returned code {
         load(old_file) returned earlier
           and load(new_file) returned later
           and read_traffic(traffic_file) returned rows
+          and shows_moves == options.moves
           and code == result
       }
     }
@@ -117,8 +125,8 @@ fn run(command: Command) -> u8 {
     :lookup(map_file, addresses) => lookup(load(map_file), addresses)
     :validate(map_file) => validate(map_file)
     :diff(old_file, new_file) => diff(load(old_file), load(new_file))
-    :impact(old_file, new_file, traffic_file) =>
-      assess(load(old_file), load(new_file), read_traffic(traffic_file))
+    :impact(old_file, new_file, traffic_file, options) =>
+      assess(load(old_file), load(new_file), read_traffic(traffic_file), options.moves)
   }
 }
 
@@ -317,9 +325,10 @@ fn read_traffic(file: cli.File) -> List<traffic.Row> {
   traffic.parse(bytes) catch e { fail Trouble { message: "{file.text()}: {e}" } }
 }
 
-fn assess(earlier: PrefixMap, later: PrefixMap, rows: [traffic.Row]) -> u8 {
-  sites = impact.sites(flows.count(earlier, later, rows))
-  print_sites(sites)
+fn assess(earlier: PrefixMap, later: PrefixMap, rows: [traffic.Row], shows_moves: Bool) -> u8 {
+  routes = flows.count(earlier, later, rows)
+  sites = impact.sites(routes)
+  if shows_moves { print_moves(impact.moves(routes)) } else { print_sites(sites) }
   io.print_error(output.impact_summary(sites))
 
   var exit_code: u8 = 0
@@ -337,6 +346,13 @@ fn print_sites(sites: [Site]) {
   io.with_stdout(print => {
     print(output.sites_header)
     for site in sites { print(output.site_line(site)) }
+  })
+}
+
+fn print_moves(moves: [Move]) {
+  io.with_stdout(print => {
+    print(output.moves_header)
+    for move in moves { print(output.move_line(move)) }
   })
 }
 

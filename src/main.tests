@@ -436,6 +436,27 @@ test "requests that lose their site are stranded, even if as many others gain on
   })
 }
 
+test "--moves lists the largest first, then by site, and still reports problems" with scenarios {
+  with_editions(() => {
+    expect run_command("impact --moves old.map new.map night.csv") == CommandResult {
+      ..printed(1, """
+        old_site,new_site,requests
+        iad,fra,3
+        ams,lhr,2
+        fra,lhr,2
+        iad,,2
+        """),
+      stderr: "9 of 14 requests move\nstranded: 2 would be left with no site\n",
+    }
+
+    write_file("ties.csv", "prefix,requests\n2001:db8:ffff::1,2\n192.0.2.1,2\n10.0.0.1,10\n")
+    expect run_command("impact --moves old.map new.map ties.csv").stdout
+      == "old_site,new_site,requests\nfra,lhr,10\niad,,2\niad,fra,2\n"
+    expect run_command("impact --moves old.map old.map night.csv")
+      == CommandResult { stdout: "old_site,new_site,requests\n", stderr: "0 of 14 requests move\n" }
+  })
+}
+
 test "impact's totals are exact beyond 64 bits" with scenarios {
   with_editions(() => {
     rows = "10.0.0.0/15,1000000000000000000\n".repeat(19)

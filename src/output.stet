@@ -1,7 +1,7 @@
 // Writes what the lookup, diff and impact commands print.
 import csv
 import ./changes { Change }
-import ./impact { Problem, Site }
+import ./impact { Move, Problem, Site }
 import ./maps { Record }
 
 spec fn cell(text: Str) -> [u8] { csv.format_cell(text, false, ',') }
@@ -65,6 +65,12 @@ pub fn site_line(site: Site) -> Text {
     "{site.after}",
     site.problem()?.name else "",
   ])
+}
+
+pub const moves_header = "old_site,new_site,requests\n"
+
+pub fn move_line(move: Move) -> Text {
+  csv_line([move.route.was, move.route.now, "{move.requests}"])
 }
 
 pub fn impact_summary(sites: [Site]) -> Text {
