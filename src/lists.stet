@@ -29,6 +29,8 @@ pub type Problem =
   | conflict(Block, Field, earlier: Name, later: Name)
   | wrong_columns(Text, Text)
   | bad_count(column: Text, cell: Text)
+  | blank_site
+  | repeated_site(Name)
 
 pub BadList is Shown {
   fn text(self) -> Text {
@@ -51,6 +53,8 @@ pub BadList is Shown {
         "the header has to have just the columns {first} and {second}"
       :bad_count(column, cell) =>
         "{column} has to be digits alone, from 0 to 10^18, and not \"{cell}\""
+      :blank_site => "the site is blank"
+      :repeated_site(name) => "the site \"{name}\" is already on an earlier line"
     }
 
     "line {@line}: {reason}"
@@ -253,7 +257,7 @@ fn Contents.add(edit self, line: Line) fails Problem {
 }
 
 // A column that the list doesn't have is the same as a blank cell.
-fn read_name(reader: csv.Reader, field: Field) -> Name? fails Problem {
+pub fn read_name(reader: csv.Reader, field: Field) -> Name? fails Problem {
   cell = unicode.trim(try reader.get(field.name))
   if cell.is_empty() { return none }
   name = Name.of(cell) else fail :bad_name(field)
