@@ -1,5 +1,7 @@
 // Works out what each site gains and loses by a new edition, and whether it can cope.
+import ./capacities { Capacities }
 import ./flows { Route }
+import ./lists { Count }
 
 // A site's requests. Those that have no site share one with a blank name.
 pub data Site { name: Str, before: i128 = 0, gained: i128 = 0, lost: i128 = 0, after: i128 = 0 }
@@ -7,7 +9,7 @@ pub data Site { name: Str, before: i128 = 0, gained: i128 = 0, lost: i128 = 0, a
 // The requests that go from one site to a different one.
 pub data Move { route: Route, requests: i128 }
 
-pub type Problem = stranded
+pub type Problem = stranded | over(capacity: Count) | unknown
 
 // Returns each site that has requests in either edition, in order of name.
 pub fn sites(routes: Map<Route, i128>) -> List<Site> {
@@ -33,6 +35,14 @@ pub fn moves(routes: Map<Route, i128>) -> List<Move> {
     .sorted_by(move => (-move.requests, move.route.was, move.route.now))
 }
 
-pub fn Site.problem(self) -> Problem? {
-  if @name.is_empty() and @gained > 0 { :stranded } else { none }
+pub fn Site.problem(self, limits: Capacities?) -> Problem? {
+  if @name.is_empty() {
+    return if @gained > 0 { :stranded } else { none }
+  }
+
+  if (try limits).get(@name) is some(capacity) {
+    if @after > capacity { :over(capacity) } else { none }
+  } else {
+    if @after != 0 { :unknown } else { none }
+  }
 }

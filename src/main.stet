@@ -3,6 +3,7 @@ import cli
 import io
 import system
 import ./blocks { Family }
+import ./capacities { Capacities }
 import ./changes { Change }
 import ./compiler { Row }
 import ./flows
@@ -31,12 +32,13 @@ data Build {
 }
 
 data Impact {
-  moves: Bool,  // list the requests that move between each two sites instead
+  capacity: cli.File?,  // check each site against its capacity in this CSV file
+  moves: Bool,          // list the requests that move between each two sites instead
 }
 
 Command is cli.Cli
 Build is cli.Cli { out as "-o --out MAP" }
-Impact is cli.Cli
+Impact is cli.Cli { capacity as "--capacity FILE" }
 
 // As with diff and grep, 1 means that the answer is no, and 2 that there's no answer.
 const exit_no: u8 = 1
@@ -109,11 +111,12 @@ fn run(command: Command) -> u8 {
         load(old_file) returned earlier and load(new_file) returned later and code == result
       }
       :impact(old_file, new_file, traffic_file, options) => any assess(
-        earlier, later, rows, shows_moves,
+        earlier, later, rows, limits, shows_moves,
       ) returned code {
         load(old_file) returned earlier
           and load(new_file) returned later
           and read_traffic(traffic_file) returned rows
+          and read_capacities(options.capacity) returned limits
           and shows_moves == options.moves
           and code == result
       }
@@ -125,8 +128,13 @@ fn run(command: Command) -> u8 {
     :lookup(map_file, addresses) => lookup(load(map_file), addresses)
     :validate(map_file) => validate(map_file)
     :diff(old_file, new_file) => diff(load(old_file), load(new_file))
-    :impact(old_file, new_file, traffic_file, options) =>
-      assess(load(old_file), load(new_file), read_traffic(traffic_file), options.moves)
+    :impact(old_file, new_file, traffic_file, options) => assess(
+      load(old_file),
+      load(new_file),
+      read_traffic(traffic_file),
+      read_capacities(options.capacity),
+      options.moves,
+    )
   }
 }
 
@@ -325,15 +333,27 @@ fn read_traffic(file: cli.File) -> List<traffic.Row> {
   traffic.parse(bytes) catch e { fail Trouble { message: "{file.text()}: {e}" } }
 }
 
-fn assess(earlier: PrefixMap, later: PrefixMap, rows: [traffic.Row], shows_moves: Bool) -> u8 {
+fn read_capacities(named: cli.File?) -> Capacities? {
+  file = try named
+  bytes = io.read(file.path())
+  capacities.parse(bytes) catch e { fail Trouble { message: "{file.text()}: {e}" } }
+}
+
+fn assess(
+  earlier: PrefixMap,
+  later: PrefixMap,
+  rows: [traffic.Row],
+  limits: Capacities?,
+  shows_moves: Bool,
+) -> u8 {
   routes = flows.count(earlier, later, rows)
   sites = impact.sites(routes)
-  if shows_moves { print_moves(impact.moves(routes)) } else { print_sites(sites) }
+  if shows_moves { print_moves(impact.moves(routes)) } else { print_sites(sites, limits) }
   io.print_error(output.impact_summary(sites))
 
   var exit_code: u8 = 0
   for site in sites {
-    if site.problem() is some(problem) {
+    if site.problem(limits) is some(problem) {
       io.print_error(output.problem_message(site, problem))
       exit_code = exit_no
     }
@@ -342,10 +362,10 @@ fn assess(earlier: PrefixMap, later: PrefixMap, rows: [traffic.Row], shows_moves
   exit_code
 }
 
-fn print_sites(sites: [Site]) {
+fn print_sites(sites: [Site], limits: Capacities?) {
   io.with_stdout(print => {
     print(output.sites_header)
-    for site in sites { print(output.site_line(site)) }
+    for site in sites { print(output.site_line(site, site.problem(limits))) }
   })
 }
 

@@ -457,6 +457,58 @@ test "--moves lists the largest first, then by site, and still reports problems"
   })
 }
 
+test "a site may be over its capacity or unknown, and equal is fine" with scenarios {
+  with_editions(() => {
+    write_file("capacity.csv", "Capacity,Site\n2,ams\n6,fra\n100,iad\n500,LHR\n")
+    stderr = """
+      148 of 232 requests move
+      over: fra would get 7, but its capacity is 6
+      unknown: lhr would get 142, but isn't in the capacity file
+      """
+      + "\n"
+
+    expect run_command("impact --capacity capacity.csv old.map new.map day.csv") == CommandResult {
+      ..printed(1, """
+        site,before,gained,lost,after,problem
+        ,6,0,0,6,
+        ams,42,2,42,2,
+        fra,105,4,102,7,over
+        iad,79,0,4,75,
+        lhr,0,142,0,142,unknown
+        """),
+      stderr,
+    }
+
+    moves = run_command("impact --moves --capacity capacity.csv old.map new.map day.csv")
+    expect moves.exit_code == 1 and moves.stderr == stderr
+  })
+}
+
+test "a site that was already over still is, and one that's emptied needs no capacity"
+    with scenarios {
+  with_editions(() => {
+    write_file("day.csv", "prefix,requests\n10.0.0.1,3\n172.16.0.1,1\n")
+    write_file("capacity.csv", "site,capacity\niad,0\nlhr,3\n")
+    expect run_command("impact --capacity capacity.csv old.map new.map day.csv") == CommandResult {
+      ..printed(
+        1,
+        "site,before,gained,lost,after,problem\nfra,3,0,3,0,\niad,1,0,0,1,over\nlhr,0,3,0,3,",
+      ),
+      stderr: "3 of 4 requests move\nover: iad would get 1, but its capacity is 0\n",
+    }
+  })
+}
+
+test "a bad capacity file gives no answer" with scenarios {
+  with_editions(() => {
+    write_file("twice.csv", "site,capacity\nfra,10\nams,10\n fra ,10\n")
+    expect run_command("impact --capacity twice.csv old.map new.map day.csv")
+      == refusal(2, `twice.csv: line 4: the site "fra" is already on an earlier line`)
+    expect run_command("impact --capacity x.csv old.map new.map day.csv")
+      == refusal(2, "x.csv: no such file or folder")
+  })
+}
+
 test "impact's totals are exact beyond 64 bits" with scenarios {
   with_editions(() => {
     rows = "10.0.0.0/15,1000000000000000000\n".repeat(19)

@@ -56,15 +56,22 @@ pub fn diff_summary(found: [Change]) -> Text {
 
 pub const sites_header = "site,before,gained,lost,after,problem\n"
 
-pub fn site_line(site: Site) -> Text {
+pub fn site_line(site: Site, problem: Problem?) -> Text {
   csv_line([
     site.name,
     "{site.before}",
     "{site.gained}",
     "{site.lost}",
     "{site.after}",
-    site.problem()?.name else "",
+    word_for(problem),
   ])
+}
+
+table word_for(problem: Problem?) -> Str {
+  none            => ""
+  some(:stranded) => "stranded"
+  some(:over(_))  => "over"
+  some(:unknown)  => "unknown"
 }
 
 pub const moves_header = "old_site,new_site,requests\n"
@@ -80,6 +87,8 @@ pub fn impact_summary(sites: [Site]) -> Text {
 pub fn problem_message(site: Site, problem: Problem) -> Text {
   match problem {
     :stranded => "stranded: {site.gained} would be left with no site"
+    :over(capacity) => "over: {site.name} would get {site.after}, but its capacity is {capacity}"
+    :unknown => "unknown: {site.name} would get {site.after}, but isn't in the capacity file"
   }
 }
 
