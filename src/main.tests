@@ -5,7 +5,7 @@ import server/scenarios {
   write_file,
 }
 import ./model { Entry, World }
-import ./wide_model { Line, Lines }
+import ./wide_model { Line, Lines, Visits }
 
 const geo = """
   prefix,site,region
@@ -555,6 +555,49 @@ test "bad traffic gives no answer" with scenarios {
       == refusal(2, "idle.csv: it has no requests, so any edition would pass")
     expect run_command("impact old.map new.map x.csv")
       == refusal(2, "x.csv: no such file or folder")
+  })
+}
+
+// How much a site's capacity is above what it gets, if it has one.
+type Slack = Int where -1 <= it <= 1
+
+test "in both families and at any depth, impact agrees with the wide model" (
+  kept: Lines,
+  dropped: Lines,
+  added: Lines,
+  visits: Visits,
+  slack: [Slack?; 2],
+  has_capacities: Bool,
+) with scenarios {
+  if visits.all(visit => visit.count() == 0) { return }
+  earlier = wide_model.without_repeats(dropped + kept)
+  later = wide_model.without_repeats(added + kept)
+  found = wide_model.flows(earlier, later, visits)
+
+  var limits = Map<Text, i128>(), limits_text = "site,capacity\n"
+  for index, name in ["a", "b"] {
+    spare = slack[index] else continue
+    capacity = (wide_model.after(found, name) + spare).clamp(0, 1_000_000_000_000_000_000)
+    limits[name] = capacity
+    limits_text.add("{name},{capacity}\n")
+  }
+
+  (sites, problems) = wide_model.sites(found, if has_capacities { limits } else { none })
+  with_tool(() => {
+    build_wide_edition("a.map", earlier)
+    build_wide_edition("b.map", later)
+    write_file("day.csv", wide_model.traffic_text(visits))
+    write_file("capacity.csv", limits_text)
+    options = if has_capacities { "--capacity capacity.csv " } else { "" }
+    by_site = run_command("impact {options}a.map b.map day.csv")
+    expect by_site.stdout == "site,before,gained,lost,after,problem\n{sites}"
+    expect by_site.exit_code == if problems.is_empty() { 0 } else { 1 }
+    expect by_site.stderr.lines().map(line => "{line.cut(':').0}")
+      == [wide_model.summary(found)] + problems
+    expect run_command("impact --moves {options}a.map b.map day.csv") == CommandResult {
+      ..by_site,
+      stdout: "old_site,new_site,requests\n{wide_model.moves(found)}",
+    }
   })
 }
 

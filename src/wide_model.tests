@@ -287,3 +287,56 @@ pub fn flows(earlier: [Line], later: [Line], visits: [Visit]) -> List<Flow> {
 
   found
 }
+
+// Each of the model's names, in order.
+const names: List<Text> = ["", "a", "b"]
+
+fn requests_where(found: [Flow], is_counted: fn(Flow) -> Bool) -> i128 {
+  found.filter(is_counted).sum(flow => flow.requests)
+}
+
+pub fn after(found: [Flow], name: Str) -> i128 { requests_where(found, flow => flow.now == name) }
+
+pub fn summary(found: [Flow]) -> Text {
+  moved = requests_where(found, flow => flow.was != flow.now)
+  "{moved} of {requests_where(found, _ => true)} requests move"
+}
+
+// Returns the lines for the sites, and the word for each problem.
+pub fn sites(found: [Flow], capacities: Map<Text, i128>?) -> (Text, List<Text>) {
+  var lines = "", problems = List<Text>()
+  for name in names {
+    before = requests_where(found, flow => flow.was == name)
+    gained = requests_where(found, flow => flow.was != name and flow.now == name)
+    lost = requests_where(found, flow => flow.was == name and flow.now != name)
+    now = after(found, name)
+
+    var problem = ""
+    if name == "" and gained > 0 { problem = "stranded" }
+    if name != "" and capacities is some(listed) {
+      if listed.any((site, capacity) => site == name and now > capacity) { problem = "over" }
+      if now != 0 and not listed.has(name) { problem = "unknown" }
+    }
+
+    if before + now > 0 {
+      lines.add("{name},{before},{gained},{lost},{now},{problem}\n")
+    }
+
+    if problem != "" { problems.push(problem) }
+  }
+
+  (lines, problems)
+}
+
+// Returns the lines for the moves. They're found in order of site, which the sort keeps for ties.
+pub fn moves(found: [Flow]) -> Text {
+  var lines = List<(i128, Text)>()
+  for was in names {
+    for now in names {
+      requests = requests_where(found, flow => flow.was == was and flow.now == now)
+      if was != now and requests > 0 { lines.push((requests, "{was},{now},{requests}\n")) }
+    }
+  }
+
+  lines.sorted_by(line => -line.0).map(line => line.1).join("")
+}

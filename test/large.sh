@@ -42,3 +42,26 @@ code=0
 [ "$code" = 1 ]
 [ "$(wc -l < changes)" -eq 102001 ]
 echo '102,000 blocks changed: 12800000 IPv4 and 2000 IPv6 addresses' | cmp - summary
+
+# A million rows have the most requests that they can. Half of those in every tenth /24 move. Each
+# row's first request comes from its first address, and its second from far past ::1, so no others do.
+awk "$formulas"'BEGIN {
+  print "prefix,requests"
+  for (n = 0; n < 800000; n++) print v4(n) ".0/24,1000000000000000000"
+  for (n = 0; n < 200000; n++) print v6(n) "::/48,1000000000000000000"
+}' > traffic.csv
+
+# These count in halves of a row, since awk's numbers are too small.
+awk "$formulas"'function requests(halves) { return halves ? 5 * halves "00000000000000000" : 0 }
+BEGIN {
+  for (n = 0; n < 800000; n++) { before[site(n)] += 2; lost[site(n)] += n % 10 == 0 }
+  for (n = 0; n < 200000; n++) before[site(n)] += 2
+  for (s in before) {
+    print s "," requests(before[s]) ",0," requests(lost[s]) "," requests(before[s] - lost[s]) ","
+  }
+  print "spare,0," requests(80000) ",0," requests(80000) ","
+}' | LC_ALL=C sort > expected
+
+"$PROGRAM" impact old.map new.map traffic.csv > sites 2> summary
+sed 1d sites | cmp expected -
+echo '40000000000000000000000 of 1000000000000000000000000 requests move' | cmp - summary

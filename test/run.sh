@@ -33,6 +33,13 @@ expect_exit 1 "$PROGRAM" diff old.map new.map
 expect_text out '10.1.0.0/16,65536,fra,eu,ams,eu'
 expect_text err '1 block changed: 65536 IPv4 and 0 IPv6 addresses'
 
+printf 'prefix,requests\n10.0.0.0/15,4\n' > day.csv
+printf 'site,capacity\nfra,2\nams,1\n' > capacity.csv
+expect_exit 0 "$PROGRAM" impact old.map new.map day.csv
+expect_text err '2 of 4 requests move'
+expect_exit 1 "$PROGRAM" impact --capacity capacity.csv old.map new.map day.csv
+expect_text out 'ams,0,2,0,2,over'
+
 expect_exit 1 "$PROGRAM" validate geo.csv
 expect_exit 2 "$PROGRAM" validate missing
 expect_text err 'no such file or folder'
@@ -52,6 +59,8 @@ expect_lost_output lookup old.map 10.9.8.7
 expect_lost_output diff old.map old.map
 expect_lost_output diff old.map new.map
 expect_lost_output validate old.map
+expect_lost_output impact old.map new.map day.csv
+expect_lost_output impact --moves old.map new.map day.csv
 
 # A map that's sent down a pipe has nothing added to it.
 "$PROGRAM" build -o /dev/stdout geo.csv | cmp - old.map
