@@ -2,7 +2,7 @@
 import ./blocks { Block }
 import ./changes { Place }
 import ./maps { PrefixMap }
-import ./traffic { Row }
+import ./traffic { Repeated, Row }
 
 // A request's site in each edition, which is blank if it has none.
 pub data Route { was: Str, now: Str }
@@ -10,9 +10,9 @@ pub data Route { was: Str, now: Str }
 // Returns the number of requests on each route that has any, including those that stay at one site.
 pub fn count(earlier: PrefixMap, later: PrefixMap, rows: [Row]) -> Map<Route, i128> {
   var flows = Map<Route, i128>()
-  for row in rows {
-    whole = Part { block: row.block, first: 0, end: row.requests }
-    add_part(edit flows, row, whole, place_of(earlier, row.block), place_of(later, row.block))
+  for block, group in traffic.by_block(rows) {
+    whole = Part { block, first: 0, end: group.sum(same => i128(same.times) * same.row.requests) }
+    add_part(edit flows, group, whole, place_of(earlier, block), place_of(later, block))
   }
 
   flows
@@ -24,11 +24,17 @@ fn place_of(map: PrefixMap, block: Block) -> Place {
   place
 }
 
-// A block inside a row's, which the row's requests `first..end` come from.
-type Part { block: Block, first: Int, end: Int }
+// A block inside a group's. In order of address, the group's requests `first..end` come from it.
+type Part { block: Block, first: i128, end: i128 }
 
 // Walks both trees together, but only where there are requests. So it never enters ::ffff:0:0/96.
-fn add_part(edit flows: Map<Route, i128>, row: Row, part: Part, earlier: Place, later: Place) {
+fn add_part(
+  edit flows: Map<Route, i128>,
+  group: [Repeated],
+  part: Part,
+  earlier: Place,
+  later: Place,
+) {
   from earlier, later
 
   if part.first == part.end { return }
@@ -42,20 +48,10 @@ fn add_part(edit flows: Map<Route, i128>, row: Row, part: Part, earlier: Place, 
     return
   }
 
-  (zero, one) = (part.block.half(false), part.block.half(true))
-  middle = row.requests_before(one.start)
-  add_part(
-    edit flows,
-    row,
-    Part { block: zero, first: part.first, end: middle },
-    earlier.step(false),
-    later.step(false),
-  )
-  add_part(
-    edit flows,
-    row,
-    Part { block: one, first: middle, end: part.end },
-    earlier.step(true),
-    later.step(true),
-  )
+  upper = part.block.half(true)
+  middle = group.sum(same => i128(same.times) * same.row.requests_before(upper.start))
+  zero = Part { block: part.block.half(false), first: part.first, end: middle }
+  one = Part { block: upper, first: middle, end: part.end }
+  add_part(edit flows, group, zero, earlier.step(false), later.step(false))
+  add_part(edit flows, group, one, earlier.step(true), later.step(true))
 }

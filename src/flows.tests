@@ -1,7 +1,7 @@
 import ./compiler { compile }
 import ./lists
 import ./samples { row }
-import ./wide_model { Line, Lines, Visits }
+import ./wide_model { Line, Lines, Visit, Visits }
 
 fn counted(earlier: [compiler.Row], later: [compiler.Row], lines: Str) -> List<Text> {
   (first, second) = (compile(earlier), compile(later))
@@ -14,6 +14,12 @@ test "a row that straddles sites is shared between them" {
   fine = [row(0, "10.2.0.51", "ams", ""), row(0, "10.2.0.128/25", "fra", "eu")]
   expect counted(coarse, fine, "10.2.0.0/24,5") == ["fra,,2", "fra,ams,1", "fra,fra,2"]
   expect counted(fine, coarse, "10.2.0.0/24,5") == [",fra,2", "ams,fra,1", "fra,fra,2"]
+}
+
+test "rows for one block are each spread on their own" {
+  halves = [row(0, "10.0.0.0/25", "fra", ""), row(0, "10.0.0.128/25", "ams", "")]
+  expect counted(halves, halves, "10.0.0.0/24,1\n10.0.0.0/24,3\n10.0.0.0/23,3\n10.0.0.0/24,1")
+    == [",,1", "ams,ams,2", "fra,fra,5"]
 }
 
 test "a site that no request comes from has no route" {
@@ -41,8 +47,12 @@ test "in both families and at any depth, the flows are the wide model's" (
   kept: Lines,
   dropped: Lines,
   added: Lines,
-  visits: Visits,
+  drawn: Visits,
 ) {
+  // Some rows are repeated, and some share a block but not their number of requests.
+  visits = drawn
+    + drawn.first_items(2)
+    + drawn.last_items(2).map(visit => Visit { ..visit, requests: :few(3) })
   if visits.all(visit => visit.count() == 0) { return }
   earlier = wide_model.without_repeats(dropped + kept)
   later = wide_model.without_repeats(added + kept)

@@ -32,6 +32,15 @@ fn read_row(reader: csv.Reader) -> Row fails Problem {
   Row { block: lists.read_block(reader), requests: lists.read_count(reader, "requests") }
 }
 
+pub data Repeated { row: Row, times: Size }
+
+// Gathers each block's rows, so that a block with many sites in it is only gone over once.
+pub fn by_block(rows: [Row]) -> Map<Block, List<Repeated>> {
+  var seen = Map<Row, Size>()
+  for row in rows { seen.get_or_insert(row, 0) += 1 }
+  seen.map((row, times) => Repeated { row, times }).group_by(repeated => repeated.row.block)
+}
+
 // How many of the row's requests come from before this address, which is in the row's block.
 // Request i is before place P just if i × S ÷ N < P, so there are P × N ÷ S of them, rounded up.
 pub fn Row.requests_before(self, address: Address) -> Int {

@@ -65,3 +65,21 @@ BEGIN {
 "$PROGRAM" impact old.map new.map traffic.csv > sites 2> summary
 sed 1d sites | cmp expected -
 echo '40000000000000000000000 of 1000000000000000000000000 requests move' | cmp - summary
+
+# A million rows repeat a /48 that's split into 65,536 blocks, and a /24 that's split into 256.
+awk 'BEGIN {
+  print "prefix,site"
+  for (n = 0; n < 65536; n++) printf "2a00:0:0:%x::/64,s%d\n", n, n % 2
+  for (n = 0; n < 256; n++) print "10.0.0." n ",s" n % 2
+}' > dense.csv
+
+awk 'BEGIN {
+  print "prefix,requests"
+  for (n = 1; n <= 500000; n++) print "2a00::/48,65536\n10.0.0.0/24," 256 * n
+}' > traffic.csv
+
+"$PROGRAM" build -o dense.map dense.csv
+"$PROGRAM" impact dense.map dense.map traffic.csv > sites
+half=$((500000 * 32768 + 128 * 500000 * 500001 / 2))
+sed 1d sites > rows
+printf '%s\n' "s0,$half,0,0,$half," "s1,$half,0,0,$half," | cmp - rows
