@@ -126,10 +126,11 @@ pub Block is Shown {
   fn text(self) -> Text { "{@start}/{@length}" }
 }
 
+pub spec fn Address.number(self) -> Int { @high * (1 << 64) + @low }
+
 pub fn Address.bit(self, position: Position) -> Bool {
   // Every proof about blocks rests on this, so it's tied to the address as one 128-bit number.
-  spec number = @high * (1 << 64) + @low
-  claim result == (number / (1 << (127 - position)) % 2 == 1) by { cases position }
+  claim result == (@number() / (1 << (127 - position)) % 2 == 1) by { cases position }
 
   word = if position < 64 { @high >> (63 - position) } else { @low >> (127 - position) }
   word & 1 == 1
@@ -254,7 +255,7 @@ pub proof fn mapped_start_is_covered(block: Block) {
   ipv4_mapped_is_right()
 }
 
-proof fn count_by_length(block: Block) {
+pub proof fn count_by_length(block: Block) {
   decreases 128 - block.length
   claim block.true_count()
     == if ipv4_mapped.covers(block) {
@@ -277,4 +278,83 @@ proof fn count_by_length(block: Block) {
       prove not zero.covers(ipv4_mapped) and not one.covers(ipv4_mapped)
     }
   }
+}
+
+// How many 128-bit numbers have the block's leading bits.
+pub spec fn Block.span(self) -> Int { 1 << (128 - @length) }
+
+// A block's addresses are a range of numbers.
+pub proof fn is_a_range(block: Block, address: Address) {
+  require block.has_no_host_bits()
+  claim block.contains(address)
+      == (address.family == block.start.family
+        and block.start.number() <= address.number() < block.start.number() + block.span()) by {
+    cases block.length
+  }
+
+  starts_round(block)
+  same_leading_bits(address, block.start, block.length)
+}
+
+proof fn same_leading_bits(first: Address, second: Address, length: Length) {
+  decreases length
+  claim (every position in 0..length { first.bit(position) == second.bit(position) })
+    == (first.number() >> (128 - length) == second.number() >> (128 - length))
+
+  if length > 0 {
+    same_leading_bits(first, second, length - 1)
+    next_bit(first, length - 1)
+    next_bit(second, length - 1)
+  }
+}
+
+proof fn next_bit(address: Address, position: Position) {
+  claim address.number() >> (127 - position)
+      == 2 * (address.number() >> (128 - position)) + Int(address.bit(position)) by {
+    cases position
+  }
+}
+
+pub proof fn starts_round(block: Block) {
+  require block.has_no_host_bits()
+  claim block.start.number() % block.span() == 0 by { cases block.length }
+  claim block.start.number() + block.span() <= 1 << 128 by { cases block.length }
+
+  no_bits_after(block.start, block.length)
+}
+
+proof fn no_bits_after(address: Address, length: Length) {
+  decreases 128 - length
+  require every position in length..128 { not address.bit(position) }
+  claim address.number() % (1 << (128 - length)) == 0 by { cases length }
+
+  if length < 128 {
+    no_bits_after(address, length + 1)
+    next_bit(address, length)
+  }
+}
+
+pub proof fn halves_are_ranges(block: Block) {
+  require block.has_no_host_bits(), block.length < block.start.family.bits
+
+  spec zero = block.half(false)
+  spec one = block.half(true)
+  claim zero.start.number() == block.start.number()
+  claim one.start.number() == block.start.number() + zero.span()
+  claim one.span() == zero.span() and block.span() == 2 * zero.span() by { cases block.length }
+
+  has_same_start(block)
+  is_a_range(block, one.start)
+  starts_round(block)
+  starts_round(one)
+  prove not zero.contains(one.start)
+  is_a_range(zero, one.start)
+  prove one.start.number() == block.start.number() + zero.span() by { cases block.length }
+}
+
+proof fn has_same_start(block: Block) {
+  require block.has_no_host_bits(), block.length < block.start.family.bits
+  claim block.half(false).start == block.start
+
+  same_bits(block.half(false).start, block.start)
 }

@@ -83,7 +83,7 @@ pub fn Place.step(self, bit: Bool) -> Place {
   }
 }
 
-spec fn Place.decides(self, block: Block) -> Bool {
+pub spec fn Place.decides(self, block: Block) -> Bool {
   every address: Address {
     if block.contains(address) {
       leaf_of(@map.nodes, @pointer, block.length, address)

@@ -2,15 +2,40 @@
 import ./blocks { Block }
 import ./changes { Place }
 import ./maps { PrefixMap }
+import ./totals { Question, Topic, group_below }
 import ./traffic { Repeated, Row }
 
 // A request's site in each edition, which is blank if it has none.
 pub data Route { was: Str, now: Str }
 
+pub spec fn total(flows: Map<Route, i128>, topic: Topic) -> Int {
+  flows.entry_list()
+    .sum(flow => if topic.counts(flow.key.was, flow.key.now) { flow.value } else { 0 })
+}
+
 // Returns the number of requests on each route that has any, including those that stay at one site.
 pub fn count(earlier: PrefixMap, later: PrefixMap, rows: [Row]) -> Map<Route, i128> {
+  proved require earlier.is_complete(), later.is_complete()
+  proved require every row in rows { row.block.is_standard() }
+
+  // Each total is what looking up every request, one at a time, in both editions would give.
+  claim every topic: Topic {
+    total(result, topic) == Question { earlier, later, topic }.answer(rows)
+  }
+
+  claim every _, requests in result { requests > 0 }
+
   var flows = Map<Route, i128>()
-  for block, group in traffic.by_block(rows) {
+  groups = traffic.by_block(rows)
+  for block, group in groups {
+    invariant every _, requests in flows { requests > 0 }
+    invariant every topic: Topic {
+      total(flows, topic) + _rest.entry_list()
+          .sum(entry => Question { earlier, later, topic }.group_answer(entry.value))
+        == Question { earlier, later, topic }.answer(rows)
+    }
+
+    proof totals.whole_group(group, block)
     whole = Part { block, first: 0, end: group.sum(same => i128(same.times) * same.row.requests) }
     add_part(edit flows, group, whole, place_of(earlier, block), place_of(later, block))
   }
@@ -19,8 +44,15 @@ pub fn count(earlier: PrefixMap, later: PrefixMap, rows: [Row]) -> Map<Route, i1
 }
 
 fn place_of(map: PrefixMap, block: Block) -> Place {
+  claim result.map == map and result.decides(block)
+
   var place = changes.top(map, block.start.family)
-  for position in 0..block.length { place = place.step(block.start.bit(position)) }
+  for position in 0..block.length {
+    invariant place.map == map and place.decides(Block { ..block, length: position })
+
+    place = place.step(block.start.bit(position))
+  }
+
   place
 }
 
@@ -36,7 +68,28 @@ fn add_part(
   later: Place,
 ) {
   from earlier, later
+  decreases 128 - part.block.length
+  proved require earlier.map.is_complete(), later.map.is_complete()
+  proved require earlier.decides(part.block),
+    later.decides(part.block),
+    part.block.has_no_host_bits()
+  proved require every same in group {
+    same.row.block.is_standard() and same.row.block.covers(part.block)
+  }
 
+  proved require part.first == group_below(group, part.block.start.number())
+  proved require part.end == group_below(group, part.block.start.number() + part.block.span())
+  claim every topic: Topic {
+    added =
+      Question { earlier: earlier.map, later: later.map, topic }.part_answer(group, part.block)
+    total(flows, topic) == total(old flows, topic) + added
+  }
+
+  claim if every _, requests in old flows { requests > 0 } {
+    every _, requests in flows { requests > 0 }
+  }
+
+  proof totals.part_is_bounded(group, part.block)
   if part.first == part.end { return }
   if earlier.pointer is :record(was) and later.pointer is :record(now) {
     route = Route {
@@ -44,14 +97,49 @@ fn add_part(
       now: later.map.records[now].site else "",
     }
 
+    prove every topic: Topic {
+      Question { earlier: earlier.map, later: later.map, topic }.part_answer(group, part.block)
+        == if topic.counts(route.was, route.now) { part.end - part.first } else { 0 }
+    } by {
+      totals.part_is_uniform(
+        Question { earlier: earlier.map, later: later.map, topic },
+        group,
+        part.block,
+        topic.counts(route.was, route.now),
+      )
+    }
+
     flows.get_or_insert(route, 0) += part.end - part.first
     return
   }
 
   upper = part.block.half(true)
-  middle = group.sum(same => i128(same.times) * same.row.requests_before(upper.start))
+  proof blocks.halves_are_ranges(part.block)
+  proof totals.part_splits(group, part.block)
+  middle = requests_before(group, upper)
   zero = Part { block: part.block.half(false), first: part.first, end: middle }
   one = Part { block: upper, first: middle, end: part.end }
   add_part(edit flows, group, zero, earlier.step(false), later.step(false))
   add_part(edit flows, group, one, earlier.step(true), later.step(true))
+}
+
+fn requests_before(group: [Repeated], block: Block) -> i128 {
+  proved require block.has_no_host_bits()
+  proved require every same in group {
+    same.row.block.is_standard() and same.row.block.covers(block)
+  }
+
+  claim result == group_below(group, block.start.number())
+
+  proof blocks.starts_round(block)
+  prove block.start.family == :ipv6 or block.start.number() % (1 << 96) == 0 by {
+    cases block.length
+  }
+
+  var count = i128(0)
+  for same in group {
+    count += i128(same.times) * same.row.requests_before(block.start)
+  }
+
+  count
 }

@@ -81,6 +81,8 @@ pub fn parse(bytes: [u8], list: Size) -> List<Row> fails BadList | NotUtf8 {
 }
 
 pub fn whole_text(bytes: [u8]) -> Str fails BadList | NotUtf8 {
+  claim if succeeds { bytes.last() == '\n' and bytes.utf8() == result }
+
   // Only whole lines are decoded, since a cut can fall inside a character.
   end = if bytes.find_last('\n') is some(at) { at + 1 } else { 0 }
   text = bytes[..end].utf8() else fail NotUtf8 {}

@@ -216,10 +216,21 @@ fn read_lists(files: [cli.File]) -> List<Row> {
     }
 
     bytes = io.read(file.path())
-    rows.append(lists.parse(bytes, list) catch e { fail Trouble { message: "{file.text()}: {e}" } })
+    added = lists.parse(bytes, list) catch e { fail Trouble { message: "{file.text()}: {e}" } }
+    proof lists_stay_apart(rows, added, list)
+    rows.append(added)
   }
 
   rows
+}
+
+// This keeps the search for the proof of `read_lists` short.
+proof fn lists_stay_apart(rows: [Row], added: [Row], list: Int) {
+  require every row in rows { row.list < list }, every row in added { row.list == list }
+  claim (rows + added).filter(row => row.list == list) == added
+  claim every done in 0..list {
+    (rows + added).filter(row => row.list == done) == rows.filter(row => row.list == done)
+  }
 }
 
 fn load(file: cli.File) -> PrefixMap {
@@ -346,6 +357,9 @@ fn assess(
   limits: Capacities?,
   shows_moves: Bool,
 ) -> u8 {
+  proved require earlier.is_complete(), later.is_complete()
+  proved require every row in rows { row.block.is_standard() }
+
   routes = flows.count(earlier, later, rows)
   sites = impact.sites(routes)
   if shows_moves { print_moves(impact.moves(routes)) } else { print_sites(sites, limits) }

@@ -4,6 +4,7 @@ import big { Nat }
 import csv
 import ./blocks { Address, Block, ipv4_mapped }
 import ./lists { BadList, Count, NotUtf8, Problem }
+import ./totals
 
 pub data Row { block: Block, requests: Count }
 
@@ -15,6 +16,15 @@ pub NoRequests is Shown {
 
 // Returns a row for each line, since those that overlap or repeat all add up.
 pub fn parse(bytes: [u8]) -> List<Row> fails BadList | NotUtf8 | NoRequests {
+  claim if succeeds { bytes.size > 0 and bytes[bytes.size - 1] == '\n' }
+  claim if succeeds {
+    any row in result { row.requests > 0 }
+  }
+
+  claim if succeeds {
+    every row in result { row.block.is_standard() }
+  }
+
   strict = lists.strict_csv(lists.whole_text(bytes))
   var reader = lists.read_header(strict)
   lists.check_columns(reader, "prefix", "requests")
@@ -36,22 +46,183 @@ pub data Repeated { row: Row, times: Size }
 
 // Gathers each block's rows, so that a block with many sites in it is only gone over once.
 pub fn by_block(rows: [Row]) -> Map<Block, List<Repeated>> {
+  claim every block, group in result {
+    every same in group { same.row.block == block and rows.has(same.row) }
+  }
+
+  // No request is lost or counted twice, whatever is asked about them.
+  claim every question: totals.Question {
+    result.entry_list().sum(entry => question.group_answer(entry.value)) == question.answer(rows)
+  }
+
   var seen = Map<Row, Size>()
-  for row in rows { seen.get_or_insert(row, 0) += 1 }
-  seen.map((row, times) => Repeated { row, times }).group_by(repeated => repeated.row.block)
+  for done, row in rows {
+    invariant every earlier, _ in seen { rows.has(earlier) }
+    invariant every question: totals.Question {
+      seen.entry_list().sum(entry => entry.value * question.row_answer(entry.key))
+        == question.answer(rows[..done])
+    }
+
+    seen.get_or_insert(row, 0) += 1
+  }
+
+  distinct = seen.map((row, times) => Repeated { row, times })
+  groups = distinct.group_by(same => same.row.block)
+  prove every question: totals.Question {
+    groups.entry_list().sum(entry => question.group_answer(entry.value))
+      == question.group_answer(distinct)
+  } by {
+    sum_by_groups(
+      distinct,
+      same => same.row.block,
+      groups,
+      same => same.times * question.row_answer(same.row),
+    )
+  }
+
+  groups
+}
+
+// The first of the numbers that spell IPv4 addresses in IPv6.
+const first_mapped = 0xffff << 32
+
+// With N requests and S addresses, request i comes from i × S ÷ N places after the first address.
+spec fn Row.place(self, request: Int) -> Int {
+  if @requests == 0 { 0 } else { request * @block.true_count() / @requests }
+}
+
+// That address as a 128-bit number. An IPv4 address is in the top 32 bits, and an IPv6 block's
+// addresses skip the 2^32 that spell those.
+pub spec fn Row.source_number(self, request: Int) -> Int {
+  start = @block.start.number()
+  if @block.start.family == :ipv4 { return start + @place(request) * (1 << 96) }
+  number = start + @place(request)
+  if start <= first_mapped <= number { number + (1 << 32) } else { number }
+}
+
+pub spec fn Row.source(self, request: Int) -> Address {
+  number = @source_number(request)
+  Address {
+    family: @block.start.family,
+    high: u64((number / (1 << 64)).floor_mod(1 << 64)),
+    low: u64(number.floor_mod(1 << 64)),
+  }
+}
+
+// Every request comes from its row's own block, and from an address that `lookup` can be asked for.
+pub proof fn comes_from_its_block(row: Row, request: Int) {
+  require row.block.is_standard(), 0 <= request < row.requests
+  claim row.block.contains(row.source(request)) and not row.source(request).is_mapped()
+  claim row.source(request).number() == row.source_number(request)
+
+  size_as_number(row.block)
+  prove 0 <= row.place(request) < row.block.true_count()
+  prove row.block.start.number()
+    <= row.source_number(request)
+    < row.block.start.number() + row.block.span()
+  blocks.is_a_range(row.block, row.source(request))
+}
+
+proof fn size_as_number(block: Block) {
+  require block.is_standard()
+
+  spec start = block.start.number()
+  claim block.covers(ipv4_mapped)
+    == (block.start.family == :ipv6 and start <= first_mapped < start + block.span())
+  claim if block.covers(ipv4_mapped) { first_mapped + (1 << 32) <= start + block.span() }
+  claim start + block.span() <= 1 << 128 and block.true_count() > 0
+  claim block.span()
+    == if block.start.family == :ipv4 {
+      block.true_count() * (1 << 96)
+    } else if block.covers(ipv4_mapped) {
+      block.true_count() + (1 << 32)
+    } else {
+      block.true_count()
+    }
+
+  blocks.count_by_length(block)
+  blocks.ipv4_mapped_is_right()
+  blocks.is_a_range(block, ipv4_mapped.start)
+  blocks.starts_round(block)
+  power_of_two(block.start.family.bits - block.length)
+  cases block.length
+}
+
+proof fn power_of_two(exponent: blocks.Length) {
+  decreases exponent
+  claim big.power(2, exponent) == 1 << exponent by { cases exponent }
+
+  if exponent > 0 { power_of_two(exponent - 1) }
+}
+
+// Goes through the row's requests one at a time, and counts those from below this number.
+pub spec fn Row.count_below(self, number: Int) -> Int {
+  range_list(0, @requests).count(request => @source_number(request) < number)
 }
 
 // How many of the row's requests come from before this address, which is in the row's block.
 // Request i is before place P just if i × S ÷ N < P, so there are P × N ÷ S of them, rounded up.
 pub fn Row.requests_before(self, address: Address) -> Int {
-  if @block.covers(ipv4_mapped) { @share_around_mapped(address) } else { @share(address) }
+  proved require @block.is_standard(), @block.contains(address)
+  proved require address.family == :ipv6 or address.number() % (1 << 96) == 0
+  claim result == @count_below(address.number())
+
+  proof size_as_number(@block)
+  proof blocks.is_a_range(@block, address)
+  count = if @block.covers(ipv4_mapped) { @share_around_mapped(address) } else { @share(address) }
+  proof blocks.starts_round(@block)
+  spec place = place_of(@block, address)
+  prove is_share(count, @requests, place, @block.true_count())
+  proof share_splits(count, @requests, place, @block.true_count())
+  proof counts_first(self, address.number(), count)
+  count
+}
+
+proof fn counts_first(row: Row, number: Int, count: Int) {
+  require 0 <= count <= row.requests
+  require every request in 0..row.requests {
+    (row.source_number(request) < number) == (request < count)
+  }
+
+  claim row.count_below(number) == count
+
+  spec all = range_list(0, row.requests)
+  count_same(all, request => row.source_number(request) < number, request => request < count)
+  count_first(row.requests, count)
+}
+
+proof fn count_first(end: Int, count: Int) {
+  decreases end
+  require end >= 0, count >= 0
+  claim range_list(0, end).count(request => request < count) == min(end, count)
+
+  if end > 0 { count_first(end - 1, count) }
+}
+
+// Whether `share` is the number of requests from before a place, out of `size` places.
+spec fn is_share(share: Int, requests: Int, place: Int, size: Int) -> Bool {
+  (share - 1) * size < place * requests <= share * size
+}
+
+proof fn share_splits(share: Int, requests: Int, place: Int, size: Int) {
+  require is_share(share, requests, place, size), size > 0, requests >= 0, 0 <= place <= size
+  claim 0 <= share <= requests
+  claim every request in 0..requests { (request * size / requests < place) == (request < share) }
 }
 
 // Nearly every block's size is a power of two, which needs no big numbers. As a 128-bit number, an
 // IPv4 address makes both P and S 2^96 times larger, so the answer is the same.
 fn Row.share(self, address: Address) -> Int {
+  proved require @block.has_no_host_bits(), @block.contains(address)
+  claim is_share(result, @requests, address.number() - @block.start.number(), @block.span()) by {
+    cases @block.length
+  }
+
+  proof blocks.is_a_range(@block, address)
+  proof blocks.starts_round(@block)
   high = i128(address.high - @block.start.high) * @requests
   low = i128(address.low - @block.start.low) * @requests
+  prove high * (1 << 64) + low == (address.number() - @block.start.number()) * @requests
   if @block.length > 64 { return Int(shift_up(low, 128 - @block.length)) }
   Int(shift_up(high + shift_up(low, 64), 64 - @block.length))
 }
@@ -59,7 +230,18 @@ fn Row.share(self, address: Address) -> Int {
 // Divides by a power of two, and rounds up.
 fn shift_up(number: i128, shift: Int) -> i128 { -(-number >> shift) }
 
+// How many of the block's addresses come before this one.
+spec fn place_of(block: Block, address: Address) -> Int {
+  distance = address.number() - block.start.number()
+  if block.start.family == :ipv4 { return distance / (1 << 96) }
+  if block.start.number() > first_mapped { return distance }
+  distance - min(max(address.number() - first_mapped, 0), 1 << 32)
+}
+
 fn Row.share_around_mapped(self, address: Address) -> Int {
+  proved require @block.start.family == :ipv6, @block.start.number() <= first_mapped
+  claim is_share(result, @requests, place_of(@block, address), @block.true_count())
+
   mapped_before = if address.high > 0 {
     1 << 32
   } else {
