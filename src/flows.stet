@@ -8,13 +8,19 @@ import ./traffic { Repeated, Row }
 // A request's site in each edition, which is blank if it has none.
 pub data Route { was: Str, now: Str }
 
-pub spec fn total(flows: Map<Route, i128>, topic: Topic) -> Int {
+pub data Flow { route: Route, requests: i128 }
+
+pub spec fn total(flows: [Flow], topic: Topic) -> Int {
+  flows.sum(flow => if topic.counts(flow.route.was, flow.route.now) { flow.requests } else { 0 })
+}
+
+spec fn map_total(flows: Map<Route, i128>, topic: Topic) -> Int {
   flows.entry_list()
     .sum(flow => if topic.counts(flow.key.was, flow.key.now) { flow.value } else { 0 })
 }
 
-// Returns the number of requests on each route that has any, including those that stay at one site.
-pub fn count(earlier: PrefixMap, later: PrefixMap, rows: [Row]) -> Map<Route, i128> {
+// Returns a flow for each route that has requests, including those that stay at one site.
+pub fn count(earlier: PrefixMap, later: PrefixMap, rows: [Row]) -> List<Flow> {
   proved require earlier.is_complete(), later.is_complete()
   proved require every row in rows { row.block.is_standard() }
 
@@ -23,14 +29,17 @@ pub fn count(earlier: PrefixMap, later: PrefixMap, rows: [Row]) -> Map<Route, i1
     total(result, topic) == Question { earlier, later, topic }.answer(rows)
   }
 
-  claim every _, requests in result { requests > 0 }
+  claim every flow in result { flow.requests > 0 }
+  claim every i in 0..result.size {
+    every j in 0..i { result[i].route != result[j].route }
+  }
 
   var flows = Map<Route, i128>()
   groups = traffic.by_block(rows)
   for block, group in groups {
     invariant every _, requests in flows { requests > 0 }
     invariant every topic: Topic {
-      total(flows, topic) + _rest.entry_list()
+      map_total(flows, topic) + _rest.entry_list()
           .sum(entry => Question { earlier, later, topic }.group_answer(entry.value))
         == Question { earlier, later, topic }.answer(rows)
     }
@@ -40,7 +49,7 @@ pub fn count(earlier: PrefixMap, later: PrefixMap, rows: [Row]) -> Map<Route, i1
     add_part(edit flows, group, whole, place_of(earlier, block), place_of(later, block))
   }
 
-  flows
+  flows.map((route, requests) => Flow { route, requests })
 }
 
 fn place_of(map: PrefixMap, block: Block) -> Place {
@@ -82,7 +91,7 @@ fn add_part(
   claim every topic: Topic {
     added =
       Question { earlier: earlier.map, later: later.map, topic }.part_answer(group, part.block)
-    total(flows, topic) == total(old flows, topic) + added
+    map_total(flows, topic) == map_total(old flows, topic) + added
   }
 
   claim if every _, requests in old flows { requests > 0 } {

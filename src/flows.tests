@@ -6,7 +6,11 @@ import ./wide_model { Line, Lines, Visit, Visits }
 fn counted(earlier: [compiler.Row], later: [compiler.Row], lines: Str) -> List<Text> {
   (first, second) = (compile(earlier), compile(later))
   flows = count(first, second, traffic.parse("prefix,requests\n{lines}\n"))
-  flows.map((route, requests) => "{route.was},{route.now},{requests}").sorted()
+  listed(flows)
+}
+
+fn listed(flows: [Flow]) -> List<Text> {
+  flows.map(flow => "{flow.route.was},{flow.route.now},{flow.requests}").sorted()
 }
 
 test "a row that straddles sites is shared between them" {
@@ -57,13 +61,14 @@ test "in both families and at any depth, the flows are the wide model's" (
   earlier = wide_model.without_repeats(dropped + kept)
   later = wide_model.without_repeats(added + kept)
   modeled = wide_model.flows(earlier, later, visits)
-  var expected = Map<Route, i128>()
+  var by_route = Map<Route, i128>()
   for flow in modeled {
-    expected.get_or_insert(Route { was: flow.was, now: flow.now }, 0) += flow.requests
+    by_route.get_or_insert(Route { was: flow.was, now: flow.now }, 0) += flow.requests
   }
 
+  expected = listed(by_route.map((route, requests) => Flow { route, requests }))
   (first, second) = (map_of(earlier), map_of(later))
   rows = traffic.parse(wide_model.traffic_text(visits))
-  expect count(first, second, rows) == expected
-  expect count(first, second, rows.reversed()) == expected
+  expect listed(count(first, second, rows)) == expected
+  expect listed(count(first, second, rows.reversed())) == expected
 }

@@ -6,8 +6,8 @@ import ./blocks { Family }
 import ./capacities { Capacities }
 import ./changes { Change }
 import ./compiler { Row }
-import ./flows
-import ./impact { Move, Site }
+import ./flows { Flow }
+import ./impact { Site }
 import ./layout
 import ./lists
 import ./map_files
@@ -360,9 +360,9 @@ fn assess(
   proved require earlier.is_complete(), later.is_complete()
   proved require every row in rows { row.block.is_standard() }
 
-  routes = flows.count(earlier, later, rows)
-  sites = impact.sites(routes)
-  if shows_moves { print_moves(impact.moves(routes)) } else { print_sites(sites, limits) }
+  found = flows.count(earlier, later, rows)
+  sites = impact.sites(found)
+  if shows_moves { print_moves(impact.moves(found)) } else { print_sites(sites, limits) }
   io.print_error(output.impact_summary(sites))
 
   var exit_code: u8 = 0
@@ -383,7 +383,7 @@ fn print_sites(sites: [Site], limits: Capacities?) {
   })
 }
 
-fn print_moves(moves: [Move]) {
+fn print_moves(moves: [Flow]) {
   io.with_stdout(print => {
     print(output.moves_header)
     for move in moves { print(output.move_line(move)) }

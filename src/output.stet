@@ -1,7 +1,8 @@
 // Writes what the lookup, diff and impact commands print.
 import csv
 import ./changes { Change }
-import ./impact { Move, Problem, Site }
+import ./flows { Flow }
+import ./impact { Problem, Site }
 import ./maps { Record }
 
 spec fn cell(text: Str) -> [u8] { csv.format_cell(text, false, ',') }
@@ -56,7 +57,15 @@ pub fn diff_summary(found: [Change]) -> Text {
 
 pub const sites_header = "site,before,gained,lost,after,problem\n"
 
+pub spec fn site_text(site: Site, problem: Problem?) -> [u8] {
+  moved = signed_decimal(site.gained) + "," + signed_decimal(site.lost)
+  numbers = signed_decimal(site.before) + "," + moved + "," + signed_decimal(site.after)
+  cell(site.name) + "," + numbers + "," + cell(word_for(problem)) + "\n"
+}
+
 pub fn site_line(site: Site, problem: Problem?) -> Text {
+  claim result == site_text(site, problem)
+
   csv_line([
     site.name,
     "{site.before}",
@@ -76,11 +85,23 @@ table word_for(problem: Problem?) -> Str {
 
 pub const moves_header = "old_site,new_site,requests\n"
 
-pub fn move_line(move: Move) -> Text {
+pub spec fn move_text(move: Flow) -> [u8] {
+  cell(move.route.was) + "," + cell(move.route.now) + "," + signed_decimal(move.requests) + "\n"
+}
+
+pub fn move_line(move: Flow) -> Text {
+  claim result == move_text(move)
+
   csv_line([move.route.was, move.route.now, "{move.requests}"])
 }
 
+pub spec fn moved_text(moved: Int, all: Int) -> [u8] {
+  signed_decimal(moved) + " of " + signed_decimal(all) + " requests move"
+}
+
 pub fn impact_summary(sites: [Site]) -> Text {
+  claim result == moved_text(sites.sum(site => site.lost), sites.sum(site => site.before))
+
   "{sites.sum(site => site.lost)} of {sites.sum(site => site.before)} requests move"
 }
 
