@@ -26,7 +26,7 @@ pub fn count(earlier: PrefixMap, later: PrefixMap, rows: [Row]) -> List<Flow> {
 
   // Each total is what looking up every request, one at a time, in both editions would give.
   claim every topic: Topic {
-    total(result, topic) == Question { earlier, later, topic }.answer(rows)
+    total(result, topic) == totals.requests(earlier, later, rows, topic)
   }
 
   claim every flow in result { flow.requests > 0 }

@@ -2,13 +2,16 @@
 import ./capacities { Capacities }
 import ./flows { Flow, total }
 import ./lists { Count }
+import ./maps { PrefixMap }
+import ./totals { Topic }
+import ./traffic { Row }
 
 // A site's requests. Those that have no site share one with a blank name.
 pub data Site { name: Str, before: i128 = 0, gained: i128 = 0, lost: i128 = 0, after: i128 = 0 }
 
 pub type Problem = stranded | over(capacity: Count) | unknown
 
-spec fn Site.is_true_of(self, found: [Flow]) -> Bool {
+pub spec fn Site.is_true_of(self, found: [Flow]) -> Bool {
   @before == total(found, :before(@name))
     and @gained == total(found, :gained(@name))
     and @lost == total(found, :lost(@name))
@@ -113,5 +116,33 @@ pub fn Site.problem(self, limits: Capacities?) -> Problem? {
     if @after > capacity { :over(capacity) } else { none }
   } else {
     if @after != 0 { :unknown } else { none }
+  }
+}
+
+// Some site has a problem just if the edition would harm somebody.
+pub proof fn problems_are_harm(
+  earlier: PrefixMap,
+  later: PrefixMap,
+  rows: [Row],
+  found: [Flow],
+  listed: [Site],
+  limits: Capacities?,
+) {
+  require every topic: Topic {
+    total(found, topic) == totals.requests(earlier, later, rows, topic)
+  }
+
+  require every flow in found {
+    flow.requests > 0 and listed.any(site => site.name == flow.route.now)
+  }
+
+  require every site in listed { site.is_true_of(found) }
+  claim listed.any(site => site.problem(limits) is not none)
+    == totals.is_harmful(earlier, later, rows, limits)
+
+  prove every name: Text {
+    total(found, :after(name)) >= 0
+      and (listed.any(site => site.name == name)
+        or (total(found, :after(name)) == 0 and total(found, :gained(name)) == 0))
   }
 }

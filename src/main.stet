@@ -13,6 +13,7 @@ import ./lists
 import ./map_files
 import ./maps { PrefixMap }
 import ./output
+import ./totals
 import ./traffic
 
 // Compiles prioritized lists of address prefixes into a map file, and inspects such files.
@@ -340,11 +341,29 @@ fn print_changes(found: [Change]) {
 }
 
 fn read_traffic(file: cli.File) -> List<traffic.Row> {
+  claim if succeeds {
+    every row in result { row.block.is_standard() }
+  }
+
+  claim if succeeds {
+    any io.read(path, _) returned bytes {
+      path == file.path() and traffic.parse(bytes) returns rows and rows == result
+    }
+  }
+
   bytes = io.read(file.path())
   traffic.parse(bytes) catch e { fail Trouble { message: "{file.text()}: {e}" } }
 }
 
 fn read_capacities(named: cli.File?) -> Capacities? {
+  claim if succeeds and named is some(file) {
+    any io.read(path, _) returned bytes {
+      path == file.path() and capacities.parse(bytes) returns known and result == known
+    }
+  }
+
+  claim if succeeds and named is none { result is none }
+
   file = try named
   bytes = io.read(file.path())
   capacities.parse(bytes) catch e { fail Trouble { message: "{file.text()}: {e}" } }
@@ -360,10 +379,47 @@ fn assess(
   proved require earlier.is_complete(), later.is_complete()
   proved require every row in rows { row.block.is_standard() }
 
+  // It exits with 1 just when there's a problem, whichever table it prints.
+  claim if succeeds {
+    result == Int(totals.is_harmful(earlier, later, rows, limits))
+  }
+
+  // It prints a line for each move or each site, and nothing else.
+  claim if succeeds {
+    any flows.count(first, second, counted) returned found {
+      first == earlier
+        and second == later
+        and counted == rows
+        and if shows_moves {
+          io.printed() == output.moves_header + impact.moves(found).flat_map(output.move_text)
+        } else {
+          io.printed()
+            == output.sites_header
+              + impact.sites(found).flat_map(site => output.site_text(site, site.problem(limits)))
+        }
+    }
+  }
+
+  // The summary gives the number of requests that move, and the number of them all.
+  claim if succeeds {
+    any io.print_error(summary) returned _ {
+      summary == output.moved_text(
+        totals.requests(earlier, later, rows, :moved),
+        totals.requests(earlier, later, rows, :all),
+      )
+    }
+  }
+
   found = flows.count(earlier, later, rows)
   sites = impact.sites(found)
   if shows_moves { print_moves(impact.moves(found)) } else { print_sites(sites, limits) }
   io.print_error(output.impact_summary(sites))
+  proof impact.problems_are_harm(earlier, later, rows, found, sites, limits)
+  report_problems(sites, limits)
+}
+
+fn report_problems(sites: [Site], limits: Capacities?) -> u8 {
+  claim result == Int(sites.any(site => site.problem(limits) is not none))
 
   var exit_code: u8 = 0
   for site in sites {
@@ -377,6 +433,11 @@ fn assess(
 }
 
 fn print_sites(sites: [Site], limits: Capacities?) {
+  claim if succeeds {
+    io.printed()
+      == output.sites_header + sites.flat_map(site => output.site_text(site, site.problem(limits)))
+  }
+
   io.with_stdout(print => {
     print(output.sites_header)
     for site in sites { print(output.site_line(site, site.problem(limits))) }
@@ -384,6 +445,10 @@ fn print_sites(sites: [Site], limits: Capacities?) {
 }
 
 fn print_moves(moves: [Flow]) {
+  claim if succeeds {
+    io.printed() == output.moves_header + moves.flat_map(output.move_text)
+  }
+
   io.with_stdout(print => {
     print(output.moves_header)
     for move in moves { print(output.move_line(move)) }

@@ -1,5 +1,6 @@
 // Says what each of impact's numbers means, a request at a time. It's only for claims and proofs.
 import ./blocks { Address, Block }
+import ./capacities { Capacities }
 import ./maps { PrefixMap }
 import ./traffic { Repeated, Row }
 
@@ -44,6 +45,23 @@ pub spec fn Question.row_answer(self, row: Row) -> Int {
 
 // Looks up every request of every row in both editions, and counts those that the topic does.
 pub spec fn Question.answer(self, rows: [Row]) -> Int { rows.sum(row => @row_answer(row)) }
+
+pub spec fn requests(earlier: PrefixMap, later: PrefixMap, rows: [Row], topic: Topic) -> Int {
+  Question { earlier, later, topic }.answer(rows)
+}
+
+// Whether some request loses its site, or some site gets more than it's known to be able to take.
+pub spec fn is_harmful(
+  earlier: PrefixMap,
+  later: PrefixMap,
+  rows: [Row],
+  limits: Capacities?,
+) -> Bool {
+  requests(earlier, later, rows, :gained("")) > 0
+    or (limits is some(known) and any site: Text {
+      site != "" and requests(earlier, later, rows, :after(site)) > (known.get(site) else 0)
+    })
+}
 
 pub proof fn order_never_matters(question: Question, rows: [Row], reordered: [Row]) {
   require is_permutation(rows, reordered)
