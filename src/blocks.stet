@@ -287,13 +287,20 @@ pub spec fn Block.span(self) -> Int { 1 << (128 - @length) }
 pub proof fn is_a_range(block: Block, address: Address) {
   require block.has_no_host_bits()
   claim block.contains(address)
-      == (address.family == block.start.family
-        and block.start.number() <= address.number() < block.start.number() + block.span()) by {
-    cases block.length
-  }
+    == (address.family == block.start.family
+      and block.start.number() <= address.number() < block.start.number() + block.span())
 
   starts_round(block)
   same_leading_bits(address, block.start, block.length)
+  same_quotient(address, block.start, block.length)
+}
+
+proof fn same_quotient(address: Address, start: Address, length: Length) {
+  require start.number() % (1 << (128 - length)) == 0
+  claim (address.number() >> (128 - length) == start.number() >> (128 - length))
+      == (start.number() <= address.number() < start.number() + (1 << (128 - length))) by {
+    cases length
+  }
 }
 
 proof fn same_leading_bits(first: Address, second: Address, length: Length) {
