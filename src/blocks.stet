@@ -298,9 +298,7 @@ pub proof fn is_a_range(block: Block, address: Address) {
 proof fn same_quotient(address: Address, start: Address, length: Length) {
   require start.number() % (1 << (128 - length)) == 0
   claim (address.number() >> (128 - length) == start.number() >> (128 - length))
-      == (start.number() <= address.number() < start.number() + (1 << (128 - length))) by {
-    cases length
-  }
+    == (start.number() <= address.number() < start.number() + (1 << (128 - length)))
 }
 
 proof fn same_leading_bits(first: Address, second: Address, length: Length) {
@@ -310,6 +308,8 @@ proof fn same_leading_bits(first: Address, second: Address, length: Length) {
 
   if length > 0 {
     same_leading_bits(first, second, length - 1)
+
+    // One more bit doubles each number, and adds that bit.
     next_bit(first, length - 1)
     next_bit(second, length - 1)
   }
@@ -348,7 +348,7 @@ pub proof fn halves_are_ranges(block: Block) {
   spec one = block.half(true)
   claim zero.start.number() == block.start.number()
   claim one.start.number() == block.start.number() + zero.span()
-  claim one.span() == zero.span() and block.span() == 2 * zero.span() by { cases block.length }
+  claim one.span() == zero.span() and block.span() == 2 * zero.span()
 
   has_same_start(block)
   is_a_range(block, one.start)
@@ -356,7 +356,7 @@ pub proof fn halves_are_ranges(block: Block) {
   starts_round(one)
   prove not zero.contains(one.start)
   is_a_range(zero, one.start)
-  prove one.start.number() == block.start.number() + zero.span() by { cases block.length }
+  prove one.start.number() == block.start.number() + zero.span()
 }
 
 proof fn has_same_start(block: Block) {

@@ -141,9 +141,6 @@ fn requests_before(group: [Repeated], block: Block) -> i128 {
   claim result == group_below(group, block.start.number())
 
   proof blocks.starts_round(block)
-  prove block.start.family == :ipv6 or block.start.number() % (1 << 96) == 0 by {
-    cases block.length
-  }
 
   var count = i128(0)
   for same in group {

@@ -206,6 +206,7 @@ fn read_lists(files: [cli.File]) -> List<Row> {
 
   var rows = List<Row>()
   for list, file in files {
+    // The rows so far are all from earlier lists, so none can tie with this list's.
     invariant compiler.has_no_ties(rows)
       and every row in rows { row.list < list and row.block.is_standard() }
     invariant every done in 0..list {

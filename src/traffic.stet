@@ -117,9 +117,6 @@ pub proof fn comes_from_its_block(row: Row, request: Int) {
 
   size_as_number(row.block)
   prove 0 <= row.place(request) < row.block.true_count()
-  prove row.block.start.number()
-    <= row.source_number(request)
-    < row.block.start.number() + row.block.span()
   blocks.is_a_range(row.block, row.source(request))
 }
 
@@ -145,12 +142,11 @@ proof fn size_as_number(block: Block) {
   blocks.is_a_range(block, ipv4_mapped.start)
   blocks.starts_round(block)
   power_of_two(block.start.family.bits - block.length)
-  cases block.length
 }
 
 proof fn power_of_two(exponent: blocks.Length) {
   decreases exponent
-  claim big.power(2, exponent) == 1 << exponent by { cases exponent }
+  claim big.power(2, exponent) == 1 << exponent
 
   if exponent > 0 { power_of_two(exponent - 1) }
 }
@@ -186,8 +182,6 @@ proof fn counts_first(row: Row, number: Int, count: Int) {
 
   claim row.count_below(number) == count
 
-  spec all = range_list(0, row.requests)
-  count_same(all, request => row.source_number(request) < number, request => request < count)
   count_first(row.requests, count)
 }
 
