@@ -167,14 +167,14 @@ pub fn Row.requests_before(self, address: Address) -> Int {
   proof blocks.is_a_range(@block, address)
   count = if @block.covers(ipv4_mapped) { @share_around_mapped(address) } else { @share(address) }
   proof blocks.starts_round(@block)
-  spec place = place_of(@block, address)
+  spec place = addresses_before(@block, address)
   prove is_share(count, @requests, place, @block.true_count())
   proof share_splits(count, @requests, place, @block.true_count())
-  proof counts_first(self, address.number(), count)
+  proof first_requests_are_below(self, address.number(), count)
   count
 }
 
-proof fn counts_first(row: Row, number: Int, count: Int) {
+proof fn first_requests_are_below(row: Row, number: Int, count: Int) {
   require 0 <= count <= row.requests
   require every request in 0..row.requests {
     (row.source_number(request) < number) == (request < count)
@@ -182,15 +182,15 @@ proof fn counts_first(row: Row, number: Int, count: Int) {
 
   claim row.count_below(number) == count
 
-  count_first(row.requests, count)
+  count_of_smaller(row.requests, count)
 }
 
-proof fn count_first(end: Int, count: Int) {
+proof fn count_of_smaller(end: Int, count: Int) {
   decreases end
   require end >= 0, count >= 0
   claim range_list(0, end).count(request => request < count) == min(end, count)
 
-  if end > 0 { count_first(end - 1, count) }
+  if end > 0 { count_of_smaller(end - 1, count) }
 }
 
 // Whether `share` is the number of requests from before a place, out of `size` places.
@@ -225,7 +225,7 @@ fn Row.share(self, address: Address) -> Int {
 fn shift_up(number: i128, shift: Int) -> i128 { -(-number >> shift) }
 
 // How many of the block's addresses come before this one.
-spec fn place_of(block: Block, address: Address) -> Int {
+spec fn addresses_before(block: Block, address: Address) -> Int {
   distance = address.number() - block.start.number()
   if block.start.family == :ipv4 { return distance / (1 << 96) }
   if block.start.number() > first_mapped { return distance }
@@ -234,7 +234,7 @@ spec fn place_of(block: Block, address: Address) -> Int {
 
 fn Row.share_around_mapped(self, address: Address) -> Int {
   proved require @block.start.family == :ipv6, @block.start.number() <= first_mapped
-  claim is_share(result, @requests, place_of(@block, address), @block.true_count())
+  claim is_share(result, @requests, addresses_before(@block, address), @block.true_count())
 
   mapped_before = if address.high > 0 {
     1 << 32
