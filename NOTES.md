@@ -70,6 +70,7 @@
 - A traffic row's addresses are those that `diff` would count, so its requests skip ::ffff:0:0/96.
 - A row with 0 requests is checked like any other, but doesn't put its site in the answer.
 - A capacity file may have no rows. A site that's repeated in it is refused even if the numbers agree.
+- If `--capacity` is given twice, only the last file is read.
 - `impact` stops at the first bad file, in the order OLD, NEW, TRAFFIC and capacities.
 - `impact` prints its summary in the same words for any numbers, as in `1 of 1 requests move`. The
   problems follow it in order of site, and each line begins with the problem's word.

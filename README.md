@@ -1,7 +1,8 @@
 # prefixmap
 
 Compiles prioritized lists of IPv4 and IPv6 prefixes into one small file that says which site and
-region serve each address, and lists exactly which addresses a new edition moves.
+region serve each address. It lists exactly which addresses a new edition moves, and counts the
+requests that each site would gain and lose.
 
 Build it with `stet release -o out/prefixmap`, and put out/ on your PATH.
 
@@ -37,19 +38,59 @@ at the end of a line can't be seen: that list builds, without its later rows.
 further on. To put a map in place of any other file, remove that first.
 
 With no addresses, `lookup` reads one from each line of standard input, and the last needs no line
-break. The summaries of `build` and `diff` go to standard error. The exit code is 1 if `validate`
-finds the file invalid or `diff` finds a change, and 2 for a bad argument, list or address, a map
-that can't be used, or output that's refused or can't be written. A pipe that's closed early, as by
-`| head`, ends the printing quietly with 141.
+break. The summaries of `build`, `diff` and `impact` go to standard error. The exit code is 1 if
+`validate` finds the file invalid, `diff` finds a change or `impact` finds a problem. It's 2 for a bad
+argument, file or address, a map that can't be used, or output that's refused or can't be written. A
+pipe that's closed early, as by `| head`, ends the printing quietly with 141.
 
 1.2 million scattered prefixes build in about 3 seconds and 400 MB, and two such editions compare in
 about a second. Single IPv6 addresses cost much more: 200,000 scattered ones take 1 GB to build.
 [FORMAT.md](FORMAT.md) describes the file, for servers that read it themselves, and
 [NOTES.md](NOTES.md) has the finer rules.
 
+## Will the sites cope?
+
+`impact [--capacity FILE] [--moves] OLD NEW TRAFFIC` counts requests where `diff` counts addresses.
+
+    $ printf 'prefix,requests\n10.0.0.0/14,8\n2001:db8::/48,3\n' > day.csv
+    $ printf 'site,capacity\nfra,10\nlhr,3\niad,3\n' > capacity.csv
+    $ prefixmap impact --capacity capacity.csv old.map new.map day.csv
+    site,before,gained,lost,after,problem
+    ams,2,0,2,0,
+    fra,6,0,2,4,
+    iad,3,0,0,3,
+    lhr,0,4,0,4,over
+    4 of 11 requests move
+    over: lhr would get 4, but its capacity is 3
+    $ prefixmap impact --moves old.map new.map day.csv
+    old_site,new_site,requests
+    ams,lhr,2
+    fra,lhr,2
+    4 of 11 requests move
+
+Both files are read by a list's rules, and their numbers are digits alone, from 0 to 10^18. Traffic
+rows that overlap or repeat all add up, and traffic with no requests is refused. So is a capacity file
+with a blank or repeated site.
+
+A row's requests are spread evenly. With N requests and S addresses, request i, counting from 0, comes
+from i × S ÷ N places after the first address, rounded down. A request moves if its site differs
+between the editions, which includes gaining or losing one. A change of region alone isn't a move.
+
+Each site with requests in either edition has a row, in order of its name's bytes, and requests with
+no site share a first row with a blank name. `--moves` lists the largest move first, and breaks ties
+by old site and then new site. Either way, each problem gets a line on standard error:
+
+- `stranded`: some request had a site and now has none. That's the blank row's only problem.
+- `over`: the site's `after` is more than its capacity, even if it was over before.
+- `unknown`: the site's `after` isn't 0, and the capacity file that was given doesn't have it.
+
+A million rows against two editions of 1.2 million prefixes take 3 to 5 seconds and 0.5 to 1 GB,
+however many requests they have. It's slow only if a prefix is both split very finely by the maps and
+repeated with many different numbers. Each 10,000 such rows for a /48 of 65,536 blocks take 7 seconds.
+
 ## How sure it is
 
-**Proved,** for every address and any lists. The proofs leave out how a list's CSV is read into
+**Proved,** for every address and any lists. The proofs leave out how a file's CSV is read into
 lines, and rely on what Stet's libraries claim of addresses, big numbers, bits and CRCs.
 
 - Each field is the one from the highest-priority list that gives it, and from the longest matching
@@ -65,12 +106,22 @@ lines, and rely on what Stet's libraries claim of addresses, big numbers, bits a
 - `diff` prints each changed address in exactly one block, with its true old and new records, and an
   unchanged address in none. The number beside a block is how many addresses it has, and the two
   totals are how many changed. If it finishes, it exits with 1 just when some address changed.
+- Each number that `impact` prints is what you'd get by looking up every request of every traffic row,
+  one at a time, in both editions. So the order of the rows changes none of them. Each request comes
+  from inside its row's prefix, and never from ::ffff:0:0/96.
+- Each site with requests has exactly one row, in order, and no other site has one. With `--moves`,
+  so does each pair of sites that a request moves between, though their order is only tested.
+- For each site, before + gained − lost = after, and its moves in and out add up to its gained and
+  lost. Its problem follows the rules above.
+- If `impact` finishes, it exits with 1 just when a request loses its site, or `--capacity` was given
+  and a site gets more than that file allows it, which is nothing if it isn't there.
+- Traffic is only accepted if it has a request, and its last byte is a line break.
 - Each answer that `lookup` writes is the map's record for the address beside it.
 - A file is only accepted if its header, pointers, records and checksum are the bytes that FORMAT.md
   gives for its map, and following its pointers as that page says gives that map's answers.
 - `validate` only exits with 0 for such a file, and only with 1 for one that the reader refused.
-- `lookup` and `diff` are handed the maps that were named, in order. A command's answer is passed on
-  as the exit code, and one that fails exits with 2.
+- `lookup`, `diff` and `impact` are handed the files that were named, in order. A command's answer is
+  passed on as the exit code, and one that fails exits with 2.
 - The width in a saved file is the narrowest, from one bit up, that can name every record and node.
 - No bytes can make reading a map, looking up in it or finding its changes crash or run forever, given
   the memory for it and the stack for 128 levels. How long they take isn't proved.
@@ -86,8 +137,10 @@ width, the writer isn't. If it slipped, the build would stop with nothing saved.
 
 **Only tested:**
 
-- Reading a list's CSV into lines, and writing a prefix as text.
-- That good lists, maps and outputs are accepted, and that `lookup` answers every address in turn.
+- Reading the CSV of lists, traffic and capacities into lines, and writing a prefix as text.
+- That good files and outputs are accepted, and that `lookup` answers every address in turn.
+- That `impact` finishes without a crash, uses the right word for each problem, and gives each its
+  line on standard error.
 - What a refusal says, and the line that it names.
 - That changed blocks are in order and as large as they can be.
 - That records and nodes are numbered as FORMAT.md says, and that none is unused.
@@ -95,6 +148,6 @@ width, the writer isn't. If it slipped, the build would stop with nothing saved.
 - That a save which fails or is killed leaves the last edition whole.
 
 The commands are compared with two slow models on generated lists: one of 16 neighboring spots, and
-one of both families at any depth. They're also run on 1.2 million prefixes. A second reader, written
-in Python from FORMAT.md alone, checks built files at each pointer width up to 18 bits, so
-`stet test --scripts` needs python3.
+one of both families at any depth, which also covers `impact`. They're also run on 1.2 million
+prefixes and a million rows of traffic. A second reader, written in Python from FORMAT.md alone,
+checks built files at each pointer width up to 18 bits, so `stet test --scripts` needs python3.
