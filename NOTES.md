@@ -2,8 +2,9 @@
 
 ## Open questions about the spec
 
-- **Should `impact` refuse traffic that has no site in either edition?** Taken as no, since only
-  traffic with no requests is to be refused. It prints the blank row alone, and exits with 0.
+- **Should `--keep` replace a FILE that's one of the lists, or any other file that isn't a map?** Its
+  ticket says "in place of whatever FILE held", but rules 6 and 7 forbid that. Taken as no: if there's
+  an edition to keep, the build exits with 2, names FILE and changes nothing.
 
 ## Rules that must always hold
 
@@ -27,6 +28,9 @@
 11. For each site, before + gained − lost = after, and its moves in and out add up to its gained and
     lost.
 12. `impact` never exits with 0 when there's a problem.
+13. After a build that prints `kept: FILE`, FILE is a valid map, with exactly the bytes that MAP had
+    before.
+14. A build that succeeds gives MAP the same bytes with `--keep` as without it.
 
 ## Other rules that a user would notice
 
@@ -53,8 +57,15 @@
 - If the output is a link, the file that it leads to is judged and replaced. It may be /dev/null, or
   /dev/stdout, which is written directly, but not a named pipe. A file behind /dev/stdout is judged
   like any other.
-- A build may replace an empty file that it can't read.
+- The output may be an empty file that the build can't read.
 - The output is judged just before it's saved, so a bad list is reported first.
+- `--keep`'s FILE is only judged if there's an edition to keep. Otherwise it may even be MAP itself.
+- If FILE exists, it has to be an ordinary file that can be read, so not /dev/null, /dev/stdout or a
+  pipe. A link is followed, and a hard link to MAP counts as MAP. FILE doesn't take MAP's permissions.
+- FILE is saved before MAP. If MAP then can't be replaced, a FILE that existed gets its bytes back. A
+  build that's killed between the two leaves the old edition in both, and can be run again.
+- Builds don't wait for each other. If two overlap, FILE may get the edition from before both, or one
+  may exit with 2 because FILE changed under it.
 - The IPv4 and IPv6 trees are separate, so a default for everyone takes both 0.0.0.0/0 and ::/0.
 - An address with no assignment isn't an error, and is printed with blank fields.
 - `lookup` reports an address that it can't read, answers the rest, and exits with 2.
@@ -69,6 +80,7 @@
   and need both of their columns. A number may have leading zeros, but can't be blank.
 - A traffic row's addresses are those that `diff` would count, so its requests skip ::ffff:0:0/96.
 - A row with 0 requests is checked like any other, but doesn't put its site in the answer.
+- Traffic that has no site in either edition is accepted. `impact` prints the blank row alone.
 - A capacity file may have no rows. A site that's repeated in it is refused even if the numbers agree.
 - If `--capacity` is given twice, only the last file is read.
 - `impact` stops at the first bad file, in the order OLD, NEW, TRAFFIC and capacities.
