@@ -1,5 +1,6 @@
 // The prefixmap command. It reads the arguments and the files, and only this module uses ports.
 import cli
+import file_changes
 import io
 import system
 import ./blocks { Family }
@@ -29,7 +30,8 @@ type Command =
 type ListFiles = List<cli.File> where it.size > 0
 
 data Build {
-  out: cli.File,  // where to save the map
+  out: cli.File,    // where to save the map
+  keep: cli.File?,  // keep the edition that's replaced in this file
 }
 
 data Impact {
@@ -38,7 +40,7 @@ data Impact {
 }
 
 Command is cli.Cli
-Build is cli.Cli { out as "-o --out MAP" }
+Build is cli.Cli { out as "-o --out MAP", keep as "--keep FILE" }
 Impact is cli.Cli { capacity as "--capacity FILE" }
 
 // As with diff and grep, 1 means that the answer is no, and 2 that there's no answer.
@@ -48,7 +50,7 @@ const exit_trouble: u8 = 2
 // Why a command couldn't do its job, in words for the user.
 type Trouble { message: Text }
 
-// The only write is an atomic save, of bytes that have been read back and checked.
+// The only writes are atomic: a save of the output, and a replacement of the file after --keep.
 claim never uses files except [
   io.is_same_file,
   io.stat,
@@ -56,6 +58,8 @@ claim never uses files except [
   io.File.read_exact,
   io.read,
   io.save,
+  file_changes.snapshot,
+  file_changes.Snapshot.replace_if_unchanged,
 ]
 
 // Only a build saves. It saves the map of the lists that were named, to the path that was named.
@@ -125,7 +129,7 @@ fn run(command: Command) -> u8 {
   }
 
   match command {
-    :build(list_files, options) => build(list_files, options.out)
+    :build(list_files, options) => build(list_files, options.out, options.keep)
     :lookup(map_file, addresses) => lookup(load(map_file), addresses)
     :validate(map_file) => validate(map_file)
     :diff(old_file, new_file) => diff(load(old_file), load(new_file))
@@ -143,7 +147,7 @@ fn report(exit_code: u8, message: Str) -> u8 {
   io.report(exit_code, "prefixmap: {system.unquoted_line(message)}")
 }
 
-fn build(list_files: [cli.File], out: cli.File) -> u8 {
+fn build(list_files: [cli.File], out: cli.File, keep: cli.File?) -> u8 {
   // It never saves over one of the lists, and it doesn't report success without having saved.
   claim before io.save(path, _, _) {
     every file in list_files {
@@ -155,34 +159,84 @@ fn build(list_files: [cli.File], out: cli.File) -> u8 {
 
   claim if succeeds { io.save returned _ }
 
-  for file in list_files {
-    if io.is_same_file(file.path(), out.path()) {
-      fail Trouble { message: "{out.text()} is one of the lists, so it can't be the output" }
-    }
-  }
-
+  check_not_a_list(out, list_files, "the output")
   map = compiler.compile(read_lists(list_files))
   bytes = map_files.encode_checked(map)
-  check_replaceable(out)  // This comes last, since a file may have appeared during a long build.
-  io.save(out.path(), bytes)
+  outcome = if keep is some(file) and edition_to_keep(out, bytes) is some(edition) {
+    check_can_keep(file, out, list_files)
+    keep_and_save(file, edition, out, bytes)
+    "kept: {file.text()}"
+  } else {
+    save_map(out, bytes)
+    "nothing kept"
+  }
 
-  // On standard output, this would spoil a map that was saved to /dev/stdout.
+  // On standard output, these would spoil a map that was saved to /dev/stdout.
   io.print_error("built: {describe(map, bytes.size)}")
+  if keep is not none { io.print_error(outcome) }
   0
 }
 
+fn save_map(out: cli.File, bytes: [u8]) {
+  // This comes last, since a file may have appeared during a long build.
+  check_replaceable(out, "the output")
+  io.save(out.path(), bytes)
+}
+
+// Returns what the output holds, if that's a valid map other than the new one.
+fn edition_to_keep(out: cli.File, new_edition: [u8]) -> List<u8>? {
+  stat = try io.stat(out.path())
+  if stat.kind != :file or stat.size == 0 { return none }
+
+  check_replaceable(out, "the output")  // A file that was named by mistake may be too big to read.
+  edition = io.read(out.path())
+  if edition == new_edition { return none }
+  _ = map_files.decode(edition) catch _ { return none }
+  edition
+}
+
+// The old edition is kept first, so that it's on the disk wherever the build is stopped.
+fn keep_and_save(file: cli.File, edition: [u8], out: cli.File, new_edition: [u8]) {
+  // Unlike io.save, this refuses /dev/stdout, where other output could be mixed with the edition.
+  held = file_changes.snapshot(file.path())
+  held.replace_if_unchanged(file.path(), edition)
+  save_map(out, new_edition)
+}
+
+fn check_can_keep(file: cli.File, out: cli.File, list_files: [cli.File]) {
+  role = "the kept edition"
+  if io.is_same_file(out.path(), file.path()) {
+    fail Trouble { message: "{file.text()} is the output, so it can't be {role}" }
+  }
+
+  if io.stat(file.path()) is some(stat) and stat.kind != :file {
+    fail Trouble { message: "{file.text()} isn't an ordinary file, so it can't be {role}" }
+  }
+
+  check_not_a_list(file, list_files, role)
+  check_replaceable(file, role)
+}
+
+fn check_not_a_list(target: cli.File, list_files: [cli.File], role: Str) {
+  for file in list_files {
+    if io.is_same_file(file.path(), target.path()) {
+      fail Trouble { message: "{target.text()} is one of the lists, so it can't be {role}" }
+    }
+  }
+}
+
 // Only the start of a map is looked at, so that a damaged one can be rebuilt in place.
-fn check_replaceable(out: cli.File) {
-  stat = io.stat(out.path()) else return
+fn check_replaceable(target: cli.File, role: Str) {
+  stat = io.stat(target.path()) else return
   if stat.kind != :file or stat.size == 0 { return }
 
-  advice = "Remove it first if it's really meant to be the output"
-  start = io.open(out.path()).read_exact(0, map_files.magic.size) catch e {
-    fail Trouble { message: "{out.text()} can't be read ({e.reason}). {advice}" }
+  advice = "Remove it first if it's really meant to be {role}"
+  start = io.open(target.path()).read_exact(0, map_files.magic.size) catch e {
+    fail Trouble { message: "{target.text()} can't be read ({e.reason}). {advice}" }
   }
 
   if start != map_files.magic.bytes {
-    fail Trouble { message: "{out.text()} isn't a prefix map. {advice}" }
+    fail Trouble { message: "{target.text()} isn't a prefix map. {advice}" }
   }
 }
 

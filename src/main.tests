@@ -134,6 +134,108 @@ test "a file that can't be read isn't replaced, even if it's a map" with scenari
   })
 }
 
+// Runs a build that has to succeed, and returns the line that follows `built:`.
+fn build_keeping(file: Str, arguments: Str) -> Text {
+  outcome = run_command("build --keep {file} {arguments}")
+  lines = outcome.stderr.lines()
+  expect outcome.exit_code == 0 and outcome.stdout == ""
+  expect lines.size == 2 and lines[0].starts_with("built: ")
+  lines[1]
+}
+
+fn bytes_of(name: Str) -> List<u8> { read_file_bytes(name) else panic("{name} is missing") }
+
+test "a release script keeps the previous edition, even if it's run twice" with scenarios {
+  with_tool(() => {
+    write_file("geo.csv", "prefix,site,region\n10.0.0.0/8,fra,eu\n2001:db8::/32,iad,us\n")
+    write_file("monday.csv", "prefix,site\n10.1.0.0/16,ams\n")
+    write_file("tuesday.csv", "prefix,site\n10.0.0.0/15,lhr\n")
+    write_file("broken.map", "PFXMAP, and then damage")
+    expect build_keeping("last.map", "-o edge.map geo.csv") == "nothing kept"
+    expect build_keeping("last.map", "-o edge.map monday.csv geo.csv") == "kept: last.map"
+    expect build_keeping("last.map", "-o edge.map tuesday.csv geo.csv") == "kept: last.map"
+    expect build_keeping("last.map", "-o edge.map tuesday.csv geo.csv") == "nothing kept"
+    expect build_keeping("last.map", "-o broken.map geo.csv") == "nothing kept"
+    expect run_command("build --keep missing/last.map -o edge.map geo.csv")
+      == refusal(2, "missing/last.map: no such file or folder")
+    expect run_command("build --keep ./edge.map -o edge.map geo.csv")
+      == refusal(2, "./edge.map is the output, so it can't be the kept edition")
+    expect run_command("diff last.map edge.map") == CommandResult {
+      ..printed(1, """
+        prefix,addresses,old_site,old_region,new_site,new_region
+        10.0.0.0/16,65536,fra,eu,lhr,eu
+        10.1.0.0/16,65536,ams,eu,lhr,eu
+        """),
+      stderr: "2 blocks changed: 131072 IPv4 and 0 IPv6 addresses\n",
+    }
+  })
+}
+
+test "an edition is kept in place of nothing, an empty file or a damaged map" with scenarios {
+  with_tool(() => {
+    edition = bytes_of("old.map")
+    held: Str? = each(none, "", "PFXMAP, and then damage")
+    if held is some(text) { write_file("last.map", text) }
+    file_details.make_symlink("last.map", "previous")
+    file_details.make_symlink("old.map", "current")
+    (file, out) = each(("./last.map", "old.map"), ("previous", "current"))
+    expect build_keeping(file, "-o {out} overrides.csv") == "kept: {file}"
+    expect bytes_of("last.map") == edition
+    expect run_command("build -o plain.map overrides.csv").exit_code == 0
+    expect bytes_of("old.map") == bytes_of("plain.map")
+  })
+}
+
+test "with nothing to keep, the build goes ahead whatever the file is" with scenarios {
+  with_tool(() => {
+    edition = bytes_of("old.map")
+    before: [u8]? = each(none, edition[..0], edition[..edition.size - 1], edition[..])
+    if before is some(bytes) { write_file("edge.map", bytes) }
+    file = each("last.map", "missing/last.map", "geo.csv", "edge.map")
+    expect build_keeping(file, "-o edge.map geo.csv") == "nothing kept"
+    expect bytes_of("edge.map") == edition
+    expect read_file_bytes("last.map") is none and read_file("geo.csv") == geo
+  })
+}
+
+test "an edition isn't kept over the output, a list or anything else but a map" with scenarios {
+  never_kept = ", so it can't be the kept edition"
+  advice = ". Remove it first if it's really meant to be the kept edition"
+  with_tool(() => {
+    edition = bytes_of("old.map")
+    file_details.make_symlink("old.map", "soft")
+    file_details.make_hard_link("old.map", "hard")
+    write_file("locked.map", "PFXMAP")
+    file_details.chmod("locked.map", 0o400)
+    for (file, reason) in [
+      ("soft", " is the output{never_kept}"),
+      ("hard", " is the output{never_kept}"),
+      ("./overrides.csv", " is one of the lists{never_kept}"),
+      (".", " isn't an ordinary file{never_kept}"),
+      ("geo.csv", " isn't a prefix map{advice}"),
+      ("locked.map", ": access is denied"),
+    ] {
+      expect run_command("build --keep {file} -o old.map overrides.csv")
+        == refusal(2, "{file}{reason}")
+      expect bytes_of("old.map") == edition and read_file("locked.map") == "PFXMAP"
+      expect read_file("geo.csv") == geo and read_file("overrides.csv") == overrides
+    }
+  })
+}
+
+test "a build that's refused keeps nothing" with scenarios {
+  with_tool(() => {
+    expect run_command("build --keep last.map -o old.map x.csv")
+      == refusal(2, "x.csv: no such file or folder")
+    expect run_command("build --keep last.map -o geo.csv overrides.csv")
+      == refused_output("geo.csv", "isn't a prefix map")
+    file_details.chmod("old.map", 0o200)
+    expect run_command("build --keep last.map -o old.map overrides.csv")
+      == refused_output("old.map", "can't be read (access is denied)")
+    expect read_file_bytes("last.map") is none
+  })
+}
+
 test "a reserved range's row can't take all of IPv4" with scenarios {
   with_tool(() => {
     advice = "would assign every IPv4 address. Remove the row, or write 0.0.0.0/0 if that's meant"

@@ -95,5 +95,28 @@ expect_exit 2 "$PROGRAM" build -o late slow.csv
 wait
 echo notes | cmp - late
 
+# An edition is only kept in an ordinary file of its own, and not in one behind a standard stream.
+cp old.map edge.map
+ln edge.map twin.map
+for file in /dev/null /dev/stdout /dev/stderr slow.csv twin.map missing/last.map shortcut link; do
+  expect_exit 2 "$PROGRAM" build --keep "$file" -o edge.map overrides.csv geo.csv
+  expect_text err "prefixmap: $file"
+  cmp edge.map old.map
+  [ ! -s out ]
+done
+
+mkdir archive
+ln -s archive/last.map previous
+expect_exit 0 "$PROGRAM" build --keep previous -o edge.map overrides.csv geo.csv
+expect_text err 'kept: previous'
+cmp edge.map new.map
+cmp archive/last.map old.map
+
+# A device or a pipe has no edition to keep.
+expect_exit 0 "$PROGRAM" build --keep missing/last.map -o /dev/null geo.csv
+expect_text err 'nothing kept'
+"$PROGRAM" build --keep previous -o /dev/stdout overrides.csv geo.csv | cmp - new.map
+cmp archive/last.map old.map
+
 expect_exit 0 "$PROGRAM" --help
 expect_text out usage
