@@ -200,7 +200,21 @@ fn keep_and_save(file: cli.File, edition: [u8], out: cli.File, new_edition: [u8]
   // Unlike io.save, this refuses /dev/stdout, where other output could be mixed with the edition.
   held = file_changes.snapshot(file.path())
   held.replace_if_unchanged(file.path(), edition)
-  save_map(out, new_edition)
+  save_map(out, new_edition) catch e {
+    if held.bytes is some(earlier) { put_back(file, earlier, out, edition) }
+    fail e
+  }
+}
+
+// A build that replaced nothing shouldn't cost the edition to roll back to.
+fn put_back(file: cli.File, earlier: [u8], out: cli.File, edition: [u8]) {
+  kept = file_changes.Snapshot { bytes: edition }
+  {
+    // A save can also fail after its rename, and then the kept edition is the only copy.
+    if io.read(out.path()) == edition { kept.replace_if_unchanged(file.path(), earlier) }
+  } catch e {
+    _ = report(exit_trouble, "{file.text()} couldn't be put back as it was ({e.reason})")
+  }
 }
 
 fn check_can_keep(file: cli.File, out: cli.File, list_files: [cli.File]) {

@@ -4,6 +4,7 @@ import server/scenarios {
   CommandResult, check_all_or_nothing, check_concurrent, read_file, read_file_bytes, run_command,
   write_file,
 }
+import tasks
 import ./model { Entry, World }
 import ./wide_model { Line, Lines, Visits }
 
@@ -233,6 +234,17 @@ test "a build that's refused keeps nothing" with scenarios {
     expect run_command("build --keep last.map -o old.map overrides.csv")
       == refused_output("old.map", "can't be read (access is denied)")
     expect read_file_bytes("last.map") is none
+  })
+}
+
+test "if the output can't be written, the edition to roll back to isn't lost" with scenarios {
+  with_tool(() => {
+    expect build_keeping("last.map", "-o old.map overrides.csv") == "kept: last.map"
+    (previous, current) = (bytes_of("last.map"), bytes_of("old.map"))
+    file_details.chmod("old.map", 0o400)
+    expect run_command("build --keep last.map -o old.map overrides.csv geo.csv")
+      == refusal(2, "old.map: access is denied")
+    expect bytes_of("last.map") == previous and bytes_of("old.map") == current
   })
 }
 
@@ -727,6 +739,24 @@ test "whatever fails, the map is the old edition or the new one" with scenarios 
   })
 }
 
+test "whatever fails, the replaced edition is kept, and a second run finishes the job"
+    with scenarios {
+  release = "build --keep last.map -o old.map overrides.csv geo.csv"
+  with_tool(() => {
+    expect run_command("build -o last.map overrides.csv").exit_code == 0
+    expect run_command("build -o new.map overrides.csv geo.csv").exit_code == 0
+    (previous, current, next) = (bytes_of("last.map"), bytes_of("old.map"), bytes_of("new.map"))
+
+    outcome = simulate(() => run_command(release))
+    left = (bytes_of("last.map"), bytes_of("old.map"))
+    expect [(previous, current), (current, current), (current, next)].has(left)
+    if outcome.exit_code == 0 { expect left == (current, next) }
+
+    expect run_command(release).exit_code == 0
+    expect bytes_of("last.map") == current and bytes_of("old.map") == next
+  })
+}
+
 table Concurrent | arguments: Str {
   build_one      | "build -o old.map overrides.csv"
   build_both     | "build -o old.map overrides.csv geo.csv"
@@ -739,4 +769,29 @@ test "two commands at once act as if one ran after the other" (
   second: Concurrent,
 ) with scenarios {
   with_tool(() => check_concurrent(first.arguments, second.arguments))
+}
+
+test "a release script that's run twice at once keeps the previous edition" with scenarios {
+  release = "build --keep last.map -o old.map overrides.csv geo.csv"
+  with_tool(() => check_concurrent(release, release, busy: ["changed"]))
+}
+
+test "different builds at once keep an edition that the output really had" with scenarios {
+  inputs = ["overrides.csv", "overrides.csv geo.csv"]
+  with_tool(() => {
+    original = bytes_of("old.map")
+    for index, names in inputs {
+      expect run_command("build -o {index}.map {names}").exit_code == 0
+    }
+
+    built = [bytes_of("0.map"), bytes_of("1.map")]
+
+    outcomes = simulate(only: [], () => {
+      tasks.map_index(2, index => run_command("build --keep last.map -o old.map {inputs[index]}"))
+    })
+
+    winner = built.find(bytes_of("old.map")) else panic("one of the builds was saved")
+    expect outcomes[winner].stderr.ends_with("kept: last.map\n")
+    expect bytes_of("last.map") == original or bytes_of("last.map") == built[1 - winner]
+  })
 }
