@@ -77,13 +77,33 @@ claim before io.save(path, saved, _) {
 
 // It never saves over an ordinary file that has something in it, unless that begins as a map does.
 claim before io.save(path, _, _) {
-  last io.stat(examined) returned found
-    and examined == path
-    and if found is some(stat) and stat.kind == :file and stat.size != 0 {
-      any io.File.read_exact(file, at, _) returned start {
-        file.name == path.display() and at == 0 and start is some(bytes) and bytes == "PFXMAP"
-      }
+  last io.stat(examined) returned found and examined == path and was_seen_replaceable(path, found)
+}
+
+// Nor does it keep an edition in such a file.
+claim before file_changes.Snapshot.replace_if_unchanged(_, path, _) {
+  any io.stat(examined) returned found { examined == path and was_seen_replaceable(path, found) }
+}
+
+// The only other file that's changed is the one after --keep.
+claim before file_changes.Snapshot.replace_if_unchanged(_, path, _) {
+  any cli.read<Command>(_, _, _, _, _) returned command {
+    command is :build(_, options) and options.keep is some(kept) and path == kept.path()
+  }
+}
+
+spec fn was_seen_distinct(file: cli.File, path: Path) -> Bool {
+  any io.is_same_file(first, second) returned is_same {
+    first == file.path() and second == path and not is_same
+  }
+}
+
+spec fn was_seen_replaceable(path: Path, found: io.Stat?) -> Bool {
+  if found is some(stat) and stat.kind == :file and stat.size != 0 {
+    any io.File.read_exact(file, at, _) returned start {
+      file.name == path.display() and at == 0 and start is some(bytes) and bytes == "PFXMAP"
     }
+  }
 }
 
 fn main() -> u8 {
@@ -150,14 +170,42 @@ fn report(exit_code: u8, message: Str) -> u8 {
 fn build(list_files: [cli.File], out: cli.File, keep: cli.File?) -> u8 {
   // It never saves over one of the lists, and it doesn't report success without having saved.
   claim before io.save(path, _, _) {
-    every file in list_files {
-      any io.is_same_file(list, output) returned is_same {
-        list == file.path() and output == path and not is_same
+    every file in list_files { was_seen_distinct(file, path) }
+  }
+
+  claim if succeeds { io.save returned _ }
+
+  // It never keeps an edition in the output, or in one of the lists.
+  claim before file_changes.Snapshot.replace_if_unchanged(_, path, _) {
+    was_seen_distinct(out, path) and every file in list_files { was_seen_distinct(file, path) }
+  }
+
+  // With --keep, the output is only replaced once its edition has been kept, if it has one.
+  claim before io.save(_, saved, _) {
+    if keep is some(file) {
+      any edition_to_keep(source, new_edition) returned found {
+        source == out
+          and new_edition == saved
+          and if found is some(edition) { was_last_given(file, edition) }
       }
     }
   }
 
-  claim if succeeds { io.save returned _ }
+  // The file is left alone if there's nothing to keep, and once the output has been replaced.
+  claim before file_changes.Snapshot.replace_if_unchanged(_, _, _) {
+    edition_to_keep returned some(_) and io.save never returned _
+  }
+
+  // It only says `kept:` of a file that was last given a valid map, as it was read from the output.
+  claim before io.print_error(line) {
+    if line.starts_with("kept:") {
+      keep is some(file)
+        and line == "kept: {file.text()}"
+        and any io.read(path, _) returned edition {
+          path == out.path() and is_valid_map(edition) and was_last_given(file, edition)
+        }
+    }
+  }
 
   check_not_a_list(out, list_files, "the output")
   map = compiler.compile(read_lists(list_files))
@@ -177,14 +225,42 @@ fn build(list_files: [cli.File], out: cli.File, keep: cli.File?) -> u8 {
   0
 }
 
+spec fn was_last_given(file: cli.File, edition: [u8]) -> Bool {
+  last file_changes.Snapshot.replace_if_unchanged(_, path, bytes) returned _
+    and path == file.path()
+    and bytes == edition
+}
+
+spec fn is_valid_map(bytes: [u8]) -> Bool {
+  map_files.decode(bytes) returns map and layout.is_file_of(bytes, map)
+}
+
 fn save_map(out: cli.File, bytes: [u8]) {
   // This comes last, since a file may have appeared during a long build.
   check_replaceable(out, "the output")
   io.save(out.path(), bytes)
 }
 
-// Returns what the output holds, if that's a valid map other than the new one.
 fn edition_to_keep(out: cli.File, new_edition: [u8]) -> List<u8>? {
+  // It returns what the output holds, just if that's a valid map other than the new one.
+  claim if succeeds {
+    any io.stat(examined) returned found {
+      examined == out.path()
+        and if found is some(stat) and stat.kind == :file and stat.size != 0 {
+          any io.read(path, _) returned bytes {
+            path == out.path()
+              and if is_valid_map(bytes) and bytes != new_edition {
+                result == bytes
+              } else {
+                result is none
+              }
+          }
+        } else {
+          result is none
+        }
+    }
+  }
+
   stat = try io.stat(out.path())
   if stat.kind != :file or stat.size == 0 { return none }
 
@@ -232,6 +308,10 @@ fn check_can_keep(file: cli.File, out: cli.File, list_files: [cli.File]) {
 }
 
 fn check_not_a_list(target: cli.File, list_files: [cli.File], role: Str) {
+  claim if succeeds {
+    every file in list_files { was_seen_distinct(file, target.path()) }
+  }
+
   for file in list_files {
     if io.is_same_file(file.path(), target.path()) {
       fail Trouble { message: "{target.text()} is one of the lists, so it can't be {role}" }
