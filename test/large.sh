@@ -34,6 +34,11 @@ awk "$formulas"'BEGIN {
 "$PROGRAM" build -o new.map overrides.csv geo.csv
 "$PROGRAM" validate new.map
 
+cp old.map edge.map
+"$PROGRAM" build --keep last.map -o edge.map overrides.csv geo.csv
+cmp last.map old.map
+cmp edge.map new.map
+
 sed '1d; s/,.*//' expected | "$PROGRAM" lookup new.map > answers
 cmp expected answers
 
