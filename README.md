@@ -48,6 +48,23 @@ about a second. Single IPv6 addresses cost much more: 200,000 scattered ones tak
 [FORMAT.md](FORMAT.md) describes the file, for servers that read it themselves, and
 [NOTES.md](NOTES.md) has the finer rules.
 
+## Keeping the last edition
+
+`build --keep FILE` saves the edition that it replaces at FILE, to compare with or roll back to.
+
+    $ cp old.map edge.map
+    $ prefixmap build --keep last.map -o edge.map overrides.csv geo.csv
+    built: 4 records, 47 nodes, 6-bit pointers, 123 bytes
+    kept: last.map
+    $ prefixmap build --keep last.map -o edge.map overrides.csv geo.csv
+    built: 4 records, 47 nodes, 6-bit pointers, 123 bytes
+    nothing kept
+
+Nothing is kept, and FILE is left alone, if the output is missing, empty, not an ordinary file, a
+damaged map or the same as the new edition. Otherwise FILE has to be new, or an ordinary file that's
+empty or begins with `PFXMAP`. If it isn't, or it's the output or a list under any name, or it can't
+be written, the build exits with 2 and leaves the output as it was.
+
 ## Will the sites cope?
 
 `impact [--capacity FILE] [--moves] OLD NEW TRAFFIC` counts requests where `diff` counts addresses.
@@ -125,11 +142,17 @@ lines, and rely on what Stet's libraries claim of addresses, big numbers, bits a
 - The width in a saved file is the narrowest, from one bit up, that can name every record and node.
 - No bytes can make reading a map, looking up in it or finding its changes crash or run forever, given
   the memory for it and the stack for 128 levels. How long they take isn't proved.
-- Only `build` changes a file, and only by saving to the path after `-o`, which is atomic unless
-  that's a device such as /dev/stdout. It saves the map of the lists that were named, with their
-  order as their priority, and only after the system has said that the output is none of them.
-- Before it saves, it has seen that the output is missing, isn't an ordinary file, is empty or begins
-  with `PFXMAP`. A file that another program puts there during the save itself isn't seen.
+- Only `build` changes a file, and only by saving to the path after `-o` or `--keep`. Each save is
+  atomic, unless the output is a device such as /dev/stdout. With or without `--keep`, the output gets
+  the map of the lists that were named, with their order as their priority.
+- Before it saves either file, the system has said that it's none of the lists, and that it's missing,
+  isn't an ordinary file, is empty or begins with `PFXMAP`. A file that another program puts there
+  after that check may not be seen.
+- With `--keep`, a valid map that's found at the output is only replaced by a different one once its
+  bytes have been saved at FILE. FILE is only written if there's such a map, and the system has said
+  that FILE isn't the output.
+- `kept: FILE` is only printed if the last thing that the build saved at FILE is a valid map, with
+  exactly the bytes that it read from the output before replacing it.
 
 **Checked on every build:** the bytes are accepted, and read back as exactly the map that was
 compiled. That's how they're known to follow FORMAT.md: the check is proved, but apart from the
@@ -146,6 +169,8 @@ width, the writer isn't. If it slipped, the build would stop with nothing saved.
 - That records and nodes are numbered as FORMAT.md says, and that none is unused.
 - That damage to a file shows up in its checksum or its shape.
 - That a save which fails or is killed leaves the last edition whole.
+- That `--keep` prints its line, refuses a device or a standard stream as FILE, and gives FILE its
+  bytes back if the output can't be saved. What happens when two builds overlap.
 
 The commands are compared with two slow models on generated lists: one of 16 neighboring spots, and
 one of both families at any depth, which also covers `impact`. They're also run on 1.2 million
