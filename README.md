@@ -107,70 +107,86 @@ repeated with many different numbers. Each 10,000 such rows for a /48 of 65,536 
 
 ## How sure it is
 
-**Proved,** for every address and any lists. The proofs leave out how a file's CSV is read into
-lines, and rely on what Stet's libraries claim of addresses, big numbers, bits and CRCs.
+**Proved,** for every address and any lists. The proofs begin once a CSV file has been read: that each
+line's prefix, names and numbers are read correctly, and that no line is skipped, is only tested. They
+also rely on what Stet's libraries claim of addresses, big numbers, bits and CRCs.
+
+Lists and lookups:
 
 - Each field is the one from the highest-priority list that gives it, and from the longest matching
   prefix there. Nobody gets a site that no row gave them, or loses theirs by a merge.
-- A list is only accepted if its last byte is a line break.
-- A list's rows have every name on the lines that were read, each for its own prefix, and no other.
-- Rows never tie, so that rule has just one answer. A list's lines give the same rows in any order,
-  and a line that's been read is refused just when it contradicts another.
-- No record is stored twice, and two neighboring leaves with the same record are always merged.
+- Every name that's read from a list stays with its own prefix, and none is made up.
+- The order of a list's lines never matters, and two that contradict each other are refused. A line
+  that agrees with the others is never refused as a conflict.
+- A list or a traffic file is only accepted if it ends with a line break.
 - The prefix ::ffff:0:0/96 is refused, so only one that's written as IPv4 can cover all of IPv4.
-- An address or a longer prefix in that block is read as the IPv4 one that it stands for. So no lookup
-  lands there and no row starts there, and what follows about `diff` leaves those spellings out.
+- An address or a longer prefix in that block is read as the IPv4 one that it stands for. So `diff`
+  and `impact` count it as IPv4, and never again as IPv6.
+- Each answer that `lookup` writes is the map's record for the address beside it.
+
+Comparing editions:
+
 - `diff` prints each changed address in exactly one block, with its true old and new records, and an
   unchanged address in none. The number beside a block is how many addresses it has, and the two
   totals are how many changed. If it finishes, it exits with 1 just when some address changed.
-- Each number that `impact` prints is what you'd get by looking up every request of every traffic row,
-  one at a time, in both editions. So the order of the rows changes none of them. Each request comes
-  from inside its row's prefix, and never from ::ffff:0:0/96.
+- Each number in `impact`'s tables and summary is what you'd get by looking up every request, one at a
+  time, in both editions. So the order of the traffic's rows changes none of them. Each request comes
+  from inside its row's prefix.
 - Each site with requests has exactly one row, in order, and no other site has one. With `--moves`,
   so does each pair of sites that a request moves between, though their order is only tested.
 - For each site, before + gained − lost = after, and its moves in and out add up to its gained and
-  lost. Its problem follows the rules above.
+  lost. It has a problem just when the rules above say so.
 - If `impact` finishes, it exits with 1 just when a request loses its site, or `--capacity` was given
-  and a site gets more than that file allows it, which is nothing if it isn't there.
-- Traffic is only accepted if it has a request, and its last byte is a line break.
-- Each answer that `lookup` writes is the map's record for the address beside it.
-- A file is only accepted if its header, pointers, records and checksum are the bytes that FORMAT.md
-  gives for its map, and following its pointers as that page says gives that map's answers.
-- `validate` only exits with 0 for such a file, and only with 1 for one that the reader refused.
-- `lookup`, `diff` and `impact` are handed the files that were named, in order. A command's answer is
-  passed on as the exit code, and one that fails exits with 2.
-- The width in a saved file is the narrowest, from one bit up, that can name every record and node.
+  and a site gets more than that file allows it. A site that the file leaves out is allowed none.
+- Traffic is only accepted if it has a request.
+- `lookup`, `diff` and `impact` use the files that were named, in order. A command that fails exits
+  with 2.
+
+Map files:
+
+- A file is only accepted if its header, pointers, records and checksum are laid out as FORMAT.md
+  says. A server that follows its pointers as that page says gets the same answers as `lookup`.
+- `validate` only exits with 0 for such a file, and only with 1 for one that the other commands refuse.
+- No record is stored twice, and two neighboring leaves with the same record are always merged.
+- A saved file's pointers are the narrowest, from one bit up, that can name every record and node.
 - No bytes can make reading a map, looking up in it or finding its changes crash or run forever, given
   the memory for it and the stack for 128 levels. How long they take isn't proved.
-- Only `build` changes a file, and only by saving to the path after `-o` or `--keep`. Each save is
-  atomic, unless the output is a device such as /dev/stdout. With or without `--keep`, the output gets
-  the map of the lists that were named, with their order as their priority.
-- Before it saves either file, the system has said that it's none of the lists, and that it's missing,
-  isn't an ordinary file, is empty or begins with `PFXMAP`. A file that another program puts there
-  after that check may not be seen.
-- With `--keep`, a valid map that's found at the output is only replaced by a different one once its
-  bytes have been saved at FILE. FILE is only written if there's such a map, and the system has said
-  that FILE isn't the output.
-- `kept: FILE` is only printed if the last thing that the build saved at FILE is a valid map, with
-  exactly the bytes that it read from the output before replacing it.
+
+Saving, if nothing else changes the files during the build:
+
+- Only `build` changes a file, and only at the path after `-o` or `--keep`.
+- With or without `--keep`, what it writes to the output is the map of the lists that were named, with
+  their order as their priority.
+- It never writes over one of the lists, or over an ordinary file that has something in it and doesn't
+  begin with `PFXMAP`.
+- FILE is only written if the output holds a valid map that differs from the new one, and never if
+  FILE is the output.
+- If it prints `kept: FILE`, it has saved a valid map at FILE, with exactly the bytes that the output
+  had, and it did so before replacing the output. That `--keep` always takes effect is only tested.
+
+Those rules don't cover two cases. If two builds overlap, both may print `kept: FILE` though one's
+edition ends up in neither file. And /dev/stdout is written directly, so `-o /dev/stdout >> edge.map`
+adds to a map that's already there, and damages it.
 
 **Checked on every build:** the bytes are accepted, and read back as exactly the map that was
 compiled. That's how they're known to follow FORMAT.md: the check is proved, but apart from the
 width, the writer isn't. If it slipped, the build would stop with nothing saved.
 
-**Only tested:**
+**Only tested,** besides what's named above:
 
-- Reading the CSV of lists, traffic and capacities into lines, and writing a prefix as text.
+- Writing a prefix as text.
 - That good files and outputs are accepted, and that `lookup` answers every address in turn.
 - That `impact` finishes without a crash, uses the right word for each problem, and gives each its
-  line on standard error.
+  line on standard error, with the right numbers.
 - What a refusal says, and the line that it names.
 - That changed blocks are in order and as large as they can be.
 - That records and nodes are numbered as FORMAT.md says, and that none is unused.
 - That damage to a file shows up in its checksum or its shape.
-- That a save which fails or is killed leaves the last edition whole.
+- That a save is atomic, so that one which fails or is killed leaves the last edition whole. Stet's
+  library does that, except for a device such as /dev/stdout.
 - That `--keep` prints its line, refuses a device or a standard stream as FILE, and gives FILE its
-  bytes back if the output can't be saved. What happens when two builds overlap.
+  bytes back if the output can't be saved.
+- That builds which overlap leave a whole edition in each file.
 
 The commands are compared with two slow models on generated lists: one of 16 neighboring spots, and
 one of both families at any depth, which also covers `impact`. They're also run on 1.2 million
