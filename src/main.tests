@@ -623,6 +623,30 @@ test "a bad capacity file gives no answer" with scenarios {
   })
 }
 
+test "an option that names a file can't be given twice" with scenarios {
+  with_editions(() => {
+    write_file("eu.csv", "site,capacity\nfra,1\n")
+    write_file("us.csv", "site,capacity\nams,1000\nfra,1000\niad,1000\n")
+    (names, edition) = (io.list_names("."), bytes_of("old.map"))
+    for (option, arguments) in [
+      ("--capacity", "impact --capacity eu.csv --capacity us.csv old.map old.map day.csv"),
+      ("--capacity", "impact --capacity=us.csv old.map old.map day.csv --capacity us.csv"),
+      ("--keep", "build --keep one.map --keep two.map -o old.map geo2.csv"),
+      ("--keep", "build --keep one.map -o old.map geo2.csv --keep=one.map"),
+      ("--out", "build -o one.map --out two.map geo.csv"),
+      ("--out", "build -o old.map -oold.map geo2.csv"),
+    ] {
+      outcome = run_command(arguments)
+      expect outcome.exit_code == 2 and outcome.stdout == ""
+      expect outcome.stderr.contains("{option} was given twice")
+      expect io.list_names(".") == names and bytes_of("old.map") == edition
+    }
+
+    expect run_command("impact --moves --moves old.map new.map day.csv")
+      == run_command("impact --moves old.map new.map day.csv")
+  })
+}
+
 test "impact's totals are exact beyond 64 bits" with scenarios {
   with_editions(() => {
     rows = "10.0.0.0/15,1000000000000000000\n".repeat(19)
