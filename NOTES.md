@@ -82,7 +82,7 @@
 - A row with 0 requests is checked like any other, but doesn't put its site in the answer.
 - Traffic that has no site in either edition is accepted. `impact` prints the blank row alone.
 - A capacity file may have no rows. A site that's repeated in it is refused even if the numbers agree.
-- If `--capacity` is given twice, only the last file is read.
+- `--capacity`, `--keep` or `-o` is refused if it's given twice, even with one value. `--moves` isn't.
 - `impact` stops at the first bad file, in the order OLD, NEW, TRAFFIC and capacities.
 - `impact` prints its summary in the same words for any numbers, as in `1 of 1 requests move`. The
   problems follow it in order of site, and each line begins with the problem's word.

@@ -111,7 +111,7 @@ fn main() -> u8 {
   claim every run returned code { result == code }
   claim if run failed _ { result == 2 }
 
-  command = cli.read<Command>("prefixmap") catch e { return cli.report(e) }
+  command = cli.read<Command>("prefixmap", reject_repeats: true) catch e { return cli.report(e) }
   run(command) catch e {
     match e {
       Trouble(trouble) => report(exit_trouble, trouble.message)
