@@ -663,6 +663,49 @@ test "impact's totals are exact beyond 64 bits" with scenarios {
   })
 }
 
+test "a prefix's rows are added up before they're spread, even beyond 64 bits" with scenarios {
+  with_tool(() => {
+    write_file("geo.csv", "prefix,site\n10.0.0.0/8,fra\n2001:db8::/32,iad\n")
+    write_file(
+      "geo2.csv",
+      "prefix,site\n10.0.0.0/9,fra\n2001:db8::/33,iad\n2001:db8:8000::/33,ams\n",
+    )
+    write_lines(
+      "log.csv",
+      """
+        prefix,requests
+        10.0.0.0/8,1
+        2001:db8::/32,1
+        10.0.0.0/8,1
+        10.0.0.0/7,1
+        ::ffff:10.0.0.0/104,1
+        2001:DB8:0::/32,1
+        10.0.0.0/8,1
+        """,
+    )
+    write_file("year.csv", "prefix,requests\n" + "10.0.0.0/8,999999999999999999\n".repeat(20))
+    expect build_keeping("last.map", "-o a.map geo.csv") == "nothing kept"
+    expect build_keeping("a.map", "-o b.map geo2.csv") == "nothing kept"
+    expect run_command("impact a.map b.map log.csv") == CommandResult {
+      ..printed(1, """
+        site,before,gained,lost,after,problem
+        ,0,2,0,2,stranded
+        ams,0,1,0,1,
+        fra,5,0,2,3,
+        iad,2,0,1,1,
+        """),
+      stderr: "3 of 7 requests move\nstranded: 2 would be left with no site\n",
+    }
+
+    half = "9999999999999999990"
+    expect run_command("impact --moves a.map b.map year.csv") == CommandResult {
+      ..printed(1, "old_site,new_site,requests\nfra,,{half}"),
+      stderr: "{half} of 19999999999999999980 requests move\n"
+        + "stranded: {half} would be left with no site\n",
+    }
+  })
+}
+
 test "sites are in order of their names' bytes, and are quoted as CSV" with scenarios {
   with_tool(() => {
     write_file("odd.csv", "prefix,site\n::1,é\n::2,a\n::3,\"a, b\"\n::4,Z\n::5,a b\n::6,!\n")
