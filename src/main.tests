@@ -6,7 +6,7 @@ import server/scenarios {
 }
 import tasks
 import ./model { Entry, World }
-import ./wide_model { Line, Lines, Visits }
+import ./wide_model { Line, Lines, Visit, Visits }
 
 const geo = """
   prefix,site,region
@@ -779,6 +779,33 @@ test "in both families and at any depth, impact agrees with the wide model" (
       ..by_site,
       stdout: "old_site,new_site,requests\n{wide_model.moves(found)}",
     }
+  })
+}
+
+test "impact's answer is the same however a prefix's requests are divided among its rows" (
+  earlier: Lines,
+  later: Lines,
+  visits: Visits,
+  shares: [wide_model.Requests; 2],
+) with scenarios {
+  if visits.all(visit => visit.count() == 0) { return }
+  var divided: List<Visit> = copy visits
+  for share in shares {
+    for index in 0..visits.size {
+      visit = divided[index]
+      taken = min(visit.count(), Visit { ..visit, requests: share }.count())
+      divided[index].requests = :many(visit.count() - taken)
+      divided.push(Visit { ..visit, requests: :many(taken) })
+    }
+  }
+
+  with_tool(() => {
+    build_wide_edition("a.map", wide_model.without_repeats(earlier))
+    build_wide_edition("b.map", wide_model.without_repeats(later))
+    write_file("whole.csv", wide_model.traffic_text(visits))
+    write_file("divided.csv", wide_model.traffic_text(divided))
+    expect run_command("impact a.map b.map divided.csv")
+      == run_command("impact a.map b.map whole.csv")
   })
 }
 
