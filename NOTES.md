@@ -31,6 +31,7 @@
 13. After a build that prints `kept: FILE`, FILE is a valid map, with exactly the bytes that MAP had
     before.
 14. A build that succeeds gives MAP the same bytes with `--keep` as without it.
+15. `impact`'s answer is the same however a prefix's requests are divided among its rows.
 
 ## Other rules that a user would notice
 

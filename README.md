@@ -86,12 +86,18 @@ be written, the build exits with 2 and leaves the output as it was.
     4 of 11 requests move
 
 Both files are read by a list's rules, and their numbers are digits alone, from 0 to 10^18. Traffic
-rows that overlap or repeat all add up, and traffic with no requests is refused. So is a capacity file
-with a blank or repeated site.
+with no requests is refused. So is a capacity file with a blank or repeated site.
 
-A row's requests are spread evenly. With N requests and S addresses, request i, counting from 0, comes
-from i × S ÷ N places after the first address, rounded down. A request moves if its site differs
-between the editions, which includes gaining or losing one. A change of region alone isn't a move.
+All the rows for a prefix are added up, however it's spelled, and their total may be above 10^18. It's
+then spread evenly. With N requests and S addresses, request i, counting from 0, comes from i × S ÷ N
+places after the first address, rounded down. Prefixes that only overlap are spread separately.
+
+**A prefix with few requests can still miss a change to part of it.** If 10.0.0.0/8 has just one, that
+comes from 10.0.0.0, so an edition that leaves 10.128.0.0/9 with no site passes. `diff` shows every
+change.
+
+A request moves if its site differs between the editions, which includes gaining or losing one. A
+change of region alone isn't a move.
 
 Each site with requests in either edition has a row, in order of its name's bytes, and requests with
 no site share a first row with a blank name. `--moves` lists the largest move first, and breaks ties
@@ -102,8 +108,7 @@ by old site and then new site. Either way, each problem gets a line on standard 
 - `unknown`: the site's `after` isn't 0, and the capacity file that was given doesn't have it.
 
 A million rows against two editions of 1.2 million prefixes take 3 to 5 seconds and 0.5 to 1 GB,
-however many requests they have. It's slow only if a prefix is both split very finely by the maps and
-repeated with many different numbers. Each 10,000 such rows for a /48 of 65,536 blocks take 7 seconds.
+however many requests they have. A repeated prefix costs only the time to read its rows.
 
 ## How sure it is
 

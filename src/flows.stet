@@ -2,8 +2,8 @@
 import ./blocks { Block }
 import ./changes { Place }
 import ./maps { PrefixMap }
-import ./totals { Question, Topic, group_below }
-import ./traffic { Repeated, Row }
+import ./totals { Question, Topic }
+import ./traffic { Row }
 
 // A request's site in each edition, which is blank if it has none.
 pub data Route { was: Str, now: Str }
@@ -35,18 +35,15 @@ pub fn count(earlier: PrefixMap, later: PrefixMap, rows: [Row]) -> List<Flow> {
   }
 
   var flows = Map<Route, i128>()
-  groups = traffic.by_block(rows)
-  for block, group in groups {
+  for done, row in rows {
     invariant every _, requests in flows { requests > 0 }
     invariant every topic: Topic {
-      map_total(flows, topic) + _rest.entry_list()
-          .sum(entry => Question { earlier, later, topic }.group_answer(entry.value))
-        == Question { earlier, later, topic }.answer(rows)
+      map_total(flows, topic) == Question { earlier, later, topic }.answer(rows[..done])
     }
 
-    proof totals.whole_group(group, block)
-    whole = Part { block, first: 0, end: group.sum(same => i128(same.times) * same.row.requests) }
-    add_part(edit flows, group, whole, place_of(earlier, block), place_of(later, block))
+    proof totals.whole_row(row)
+    whole = Part { block: row.block, first: 0, end: row.requests }
+    add_part(edit flows, row, whole, place_of(earlier, row.block), place_of(later, row.block))
   }
 
   flows.map((route, requests) => Flow { route, requests })
@@ -65,32 +62,22 @@ fn place_of(map: PrefixMap, block: Block) -> Place {
   place
 }
 
-// A block inside a group's. In order of address, the group's requests `first..end` come from it.
+// A block inside a row's. In order of address, the row's requests `first..end` come from it.
 type Part { block: Block, first: i128, end: i128 }
 
 // Walks both trees together, but only where there are requests. So it never enters ::ffff:0:0/96.
-fn add_part(
-  edit flows: Map<Route, i128>,
-  group: [Repeated],
-  part: Part,
-  earlier: Place,
-  later: Place,
-) {
+fn add_part(edit flows: Map<Route, i128>, row: Row, part: Part, earlier: Place, later: Place) {
   from earlier, later
   decreases 128 - part.block.length
   proved require earlier.map.is_complete(), later.map.is_complete()
   proved require earlier.decides(part.block),
     later.decides(part.block),
     part.block.has_no_host_bits()
-  proved require every same in group {
-    same.row.block.is_standard() and same.row.block.covers(part.block)
-  }
-
-  proved require part.first == group_below(group, part.block.start.number())
-  proved require part.end == group_below(group, part.block.start.number() + part.block.span())
+  proved require row.block.is_standard(), row.block.covers(part.block)
+  proved require part.first == row.count_below(part.block.start.number())
+  proved require part.end == row.count_below(part.block.start.number() + part.block.span())
   claim every topic: Topic {
-    added =
-      Question { earlier: earlier.map, later: later.map, topic }.part_answer(group, part.block)
+    added = Question { earlier: earlier.map, later: later.map, topic }.part_answer(row, part.block)
     map_total(flows, topic) == map_total(old flows, topic) + added
   }
 
@@ -98,7 +85,7 @@ fn add_part(
     every _, requests in flows { requests > 0 }
   }
 
-  proof totals.part_is_bounded(group, part.block)
+  proof totals.part_is_bounded(row, part.block)
   if part.first == part.end { return }
   if earlier.pointer is :record(was) and later.pointer is :record(now) {
     route = Route {
@@ -107,12 +94,12 @@ fn add_part(
     }
 
     prove every topic: Topic {
-      Question { earlier: earlier.map, later: later.map, topic }.part_answer(group, part.block)
+      Question { earlier: earlier.map, later: later.map, topic }.part_answer(row, part.block)
         == if topic.counts(route.was, route.now) { part.end - part.first } else { 0 }
     } by {
       totals.part_is_uniform(
         Question { earlier: earlier.map, later: later.map, topic },
-        group,
+        row,
         part.block,
         topic.counts(route.was, route.now),
       )
@@ -124,28 +111,11 @@ fn add_part(
 
   upper = part.block.half(true)
   proof blocks.halves_are_ranges(part.block)
-  proof totals.part_splits(group, part.block)
-  middle = requests_before(group, upper)
+  proof totals.part_splits(row, part.block)
+  proof blocks.starts_round(upper)
+  middle = row.requests_before(upper.start)
   zero = Part { block: part.block.half(false), first: part.first, end: middle }
   one = Part { block: upper, first: middle, end: part.end }
-  add_part(edit flows, group, zero, earlier.step(false), later.step(false))
-  add_part(edit flows, group, one, earlier.step(true), later.step(true))
-}
-
-fn requests_before(group: [Repeated], block: Block) -> i128 {
-  proved require block.has_no_host_bits()
-  proved require every same in group {
-    same.row.block.is_standard() and same.row.block.covers(block)
-  }
-
-  claim result == group_below(group, block.start.number())
-
-  proof blocks.starts_round(block)
-
-  var count = i128(0)
-  for same in group {
-    count += i128(same.times) * same.row.requests_before(block.start)
-  }
-
-  count
+  add_part(edit flows, row, zero, earlier.step(false), later.step(false))
+  add_part(edit flows, row, one, earlier.step(true), later.step(true))
 }

@@ -20,10 +20,10 @@ test "a row that straddles sites is shared between them" {
   expect counted(fine, coarse, "10.2.0.0/24,5") == [",fra,2", "ams,fra,1", "fra,fra,2"]
 }
 
-test "rows for one block are each spread on their own" {
+test "rows for one block are spread together, and one that only overlaps on its own" {
   halves = [row(0, "10.0.0.0/25", "fra", ""), row(0, "10.0.0.128/25", "ams", "")]
   expect counted(halves, halves, "10.0.0.0/24,1\n10.0.0.0/24,3\n10.0.0.0/23,3\n10.0.0.0/24,1")
-    == [",,1", "ams,ams,2", "fra,fra,5"]
+    == [",,1", "ams,ams,3", "fra,fra,4"]
 }
 
 test "a site that no request comes from has no route" {
@@ -53,9 +53,11 @@ test "in both families and at any depth, the flows are the wide model's" (
   added: Lines,
   drawn: Visits,
 ) {
-  // Some rows are repeated, and some share a block but not their number of requests.
+  // Some rows are repeated, one so often that its total may pass 64 bits. Some share a block but
+  // not their number of requests.
   visits = drawn
     + drawn.first_items(2)
+    + drawn.first_items(1).flat_map(visit => List.filled(19, visit))
     + drawn.last_items(2).map(visit => Visit { ..visit, requests: :few(3) })
   if visits.all(visit => visit.count() == 0) { return }
   earlier = wide_model.without_repeats(dropped + kept)

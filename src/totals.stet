@@ -2,7 +2,7 @@
 import ./blocks { Address, Block }
 import ./capacities { Capacities }
 import ./maps { PrefixMap }
-import ./traffic { Repeated, Row }
+import ./traffic { Row }
 
 // Which requests a number counts. A blank name stands for no site.
 pub type Topic =
@@ -68,15 +68,7 @@ pub proof fn order_never_matters(question: Question, rows: [Row], reordered: [Ro
   claim question.answer(rows) == question.answer(reordered)
 }
 
-// The rest follows these counts down a tree, for a group of rows that have one block.
-
-pub spec fn Question.group_answer(self, group: [Repeated]) -> Int {
-  group.sum(same => same.times * @row_answer(same.row))
-}
-
-pub spec fn group_below(group: [Repeated], number: Int) -> Int {
-  group.sum(same => same.times * same.row.count_below(number))
-}
+// The rest follows a row's counts down a tree.
 
 spec fn Question.answer_between(self, row: Row, from: Int, to: Int) -> Int {
   range_list(0, row.requests).count(request => {
@@ -85,38 +77,22 @@ spec fn Question.answer_between(self, row: Row, from: Int, to: Int) -> Int {
 }
 
 // The answer for just the requests that come from `part`.
-pub spec fn Question.part_answer(self, group: [Repeated], part: Block) -> Int {
-  start = part.start.number()
-  group.sum(same => same.times * @answer_between(same.row, start, start + part.span()))
+pub spec fn Question.part_answer(self, row: Row, part: Block) -> Int {
+  @answer_between(row, part.start.number(), part.start.number() + part.span())
 }
 
-spec fn part_size(group: [Repeated], part: Block) -> Int {
-  group_below(group, part.start.number() + part.span()) - group_below(group, part.start.number())
+spec fn part_size(row: Row, part: Block) -> Int {
+  row.count_below(part.start.number() + part.span()) - row.count_below(part.start.number())
 }
 
-pub proof fn whole_group(group: [Repeated], block: Block) {
-  require every same in group { same.row.block == block and block.is_standard() }
-  claim group_below(group, block.start.number()) == 0
-  claim group_below(group, block.start.number() + block.span())
-    == group.sum(same => same.times * same.row.requests)
-  claim every question: Question {
-    question.part_answer(group, block) == question.group_answer(group)
-  }
-
-  if group.last() is some(last) {
-    whole_group(group[..group.size - 1], block)
-    whole_row(last.row)
-  }
-}
-
-proof fn whole_row(row: Row) {
+pub proof fn whole_row(row: Row) {
   require row.block.is_standard()
 
   spec start = row.block.start.number()
   spec end = start + row.block.span()
   claim row.count_below(start) == 0 and row.count_below(end) == row.requests
   claim every question: Question {
-    question.answer_between(row, start, end) == question.row_answer(row)
+    question.part_answer(row, row.block) == question.row_answer(row)
   }
 
   prove every request in 0..row.requests { start <= row.source_number(request) < end } by {
@@ -125,54 +101,22 @@ proof fn whole_row(row: Row) {
   }
 }
 
-pub proof fn part_is_bounded(group: [Repeated], part: Block) {
-  claim part_size(group, part) >= 0
-  claim every question: Question {
-    0 <= question.part_answer(group, part) <= part_size(group, part)
-  }
-
-  if group.last() is some(last) {
-    part_is_bounded(group[..group.size - 1], part)
-    row_is_bounded(last.row, part.start.number(), part.start.number() + part.span())
-  }
+pub proof fn part_is_bounded(row: Row, part: Block) {
+  claim part_size(row, part) >= 0
+  claim every question: Question { 0 <= question.part_answer(row, part) <= part_size(row, part) }
 }
 
-proof fn row_is_bounded(row: Row, from: Int, to: Int) {
-  require from <= to
-  claim row.count_below(from) <= row.count_below(to)
-  claim every question: Question {
-    0 <= question.answer_between(row, from, to) <= row.count_below(to) - row.count_below(from)
-  }
-}
-
-pub proof fn part_is_uniform(question: Question, group: [Repeated], part: Block, is_counted: Bool) {
-  require part.has_no_host_bits()
-  require every same in group { same.row.block.is_standard() and same.row.block.covers(part) }
-  require every address: Address {
-    if part.contains(address) { question.counts(address) == is_counted }
-  }
-
-  claim question.part_answer(group, part) == if is_counted { part_size(group, part) } else { 0 }
-
-  if group.last() is some(last) {
-    part_is_uniform(question, group[..group.size - 1], part, is_counted)
-    row_is_uniform(question, last.row, part, is_counted)
-  }
-}
-
-proof fn row_is_uniform(question: Question, row: Row, part: Block, is_counted: Bool) {
+pub proof fn part_is_uniform(question: Question, row: Row, part: Block, is_counted: Bool) {
   require part.has_no_host_bits(), row.block.is_standard(), row.block.covers(part)
   require every address: Address {
     if part.contains(address) { question.counts(address) == is_counted }
   }
 
-  spec start = part.start.number()
-  spec end = start + part.span()
-  claim question.answer_between(row, start, end)
-    == if is_counted { row.count_below(end) - row.count_below(start) } else { 0 }
+  claim question.part_answer(row, part) == if is_counted { part_size(row, part) } else { 0 }
 
+  spec start = part.start.number()
   prove every request in 0..row.requests {
-    if start <= row.source_number(request) < end {
+    if start <= row.source_number(request) < start + part.span() {
       question.counts(row.source(request)) == is_counted
     }
   } by {
@@ -181,24 +125,20 @@ proof fn row_is_uniform(question: Question, row: Row, part: Block, is_counted: B
   }
 }
 
-pub proof fn part_splits(group: [Repeated], part: Block) {
+pub proof fn part_splits(row: Row, part: Block) {
   require part.has_no_host_bits(), part.length < part.start.family.bits
   claim every question: Question {
-    question.part_answer(group, part)
-      == question.part_answer(group, part.half(false))
-        + question.part_answer(group, part.half(true))
+    question.part_answer(row, part)
+      == question.part_answer(row, part.half(false)) + question.part_answer(row, part.half(true))
   }
 
   blocks.halves_are_ranges(part)
-  if group.last() is some(last) {
-    part_splits(group[..group.size - 1], part)
-    row_splits(
-      last.row,
-      part.start.number(),
-      part.half(true).start.number(),
-      part.start.number() + part.span(),
-    )
-  }
+  row_splits(
+    row,
+    part.start.number(),
+    part.half(true).start.number(),
+    part.start.number() + part.span(),
+  )
 }
 
 proof fn row_splits(row: Row, from: Int, middle: Int, to: Int) {

@@ -1,12 +1,14 @@
-// Reads traffic: CSV that says how many requests came from each prefix. It also spreads a row's
+// Reads traffic: CSV that says how many requests came from each prefix. It also spreads a prefix's
 // requests over its addresses.
 import big { Nat }
 import csv
 import ./blocks { Address, Block, ipv4_mapped }
-import ./lists { BadList, Count, NotUtf8, Problem }
-import ./totals
+import ./lists { BadList, NotUtf8, Problem }
 
-pub data Row { block: Block, requests: Count }
+// A line has at most 10^18 requests, but a prefix's lines may add up to more.
+pub type Requests = i128 where it >= 0
+
+pub data Row { block: Block, requests: Requests }
 
 pub data NoRequests {}
 
@@ -14,7 +16,7 @@ pub NoRequests is Shown {
   fn text(self) -> Text { "it has no requests, so any edition would pass" }
 }
 
-// Returns a row for each line, since those that overlap or repeat all add up.
+// Returns one row for each prefix, with the requests of all its lines.
 pub fn parse(bytes: [u8]) -> List<Row> fails BadList | NotUtf8 | NoRequests {
   claim if succeeds { bytes.size > 0 and bytes[bytes.size - 1] == '\n' }
   claim if succeeds {
@@ -25,15 +27,18 @@ pub fn parse(bytes: [u8]) -> List<Row> fails BadList | NotUtf8 | NoRequests {
     every row in result { row.block.is_standard() }
   }
 
+  claim if succeeds { add_up returned result }
+
   strict = lists.strict_csv(lists.whole_text(bytes))
   var reader = lists.read_header(strict)
   lists.check_columns(reader, "prefix", "requests")
 
-  var rows = List<Row>()
+  var lines = List<Row>()
   while lists.next_line(edit reader) {
-    rows.push(read_row(reader) catch problem { fail BadList { line: reader.line, problem } })
+    lines.push(read_row(reader) catch problem { fail BadList { line: reader.line, problem } })
   }
 
+  rows = add_up(lines)
   if rows.all(row => row.requests == 0) { fail NoRequests {} }
   rows
 }
@@ -42,45 +47,33 @@ fn read_row(reader: csv.Reader) -> Row fails Problem {
   Row { block: lists.read_block(reader), requests: lists.read_count(reader, "requests") }
 }
 
-pub data Repeated { row: Row, times: Size }
+pub spec fn requests_from(rows: [Row], block: Block) -> Int {
+  rows.sum(row => if row.block == block { row.requests } else { 0 })
+}
 
-// Gathers each block's rows, so that a block with many sites in it is only gone over once.
-pub fn by_block(rows: [Row]) -> Map<Block, List<Repeated>> {
-  claim every block, group in result {
-    every same in group { same.row.block == block and rows.has(same.row) }
+pub spec fn has_no_repeats(rows: [Row]) -> Bool {
+  every i in 0..rows.size {
+    every j in 0..i { rows[i].block != rows[j].block }
   }
+}
 
-  // No request is lost or counted twice, whatever is asked about them.
-  claim every question: totals.Question {
-    result.entry_list().sum(entry => question.group_answer(entry.value)) == question.answer(rows)
-  }
+pub fn add_up(lines: [Row]) -> List<Row> {
+  claim has_no_repeats(result)
+  claim every block: Block { requests_from(result, block) == requests_from(lines, block) }
+  claim every row in result { lines.any(line => line.block == row.block) }
 
-  var seen = Map<Row, Size>()
-  for done, row in rows {
-    invariant every earlier, _ in seen { rows.has(earlier) }
-    invariant every question: totals.Question {
-      seen.entry_list().sum(entry => entry.value * question.row_answer(entry.key))
-        == question.answer(rows[..done])
+  var by_block = Map<Block, Requests>()
+  for done, line in lines {
+    invariant every block, _ in by_block { lines.any(seen => seen.block == block) }
+    invariant every block: Block {
+      by_block.entry_list().sum(entry => if entry.key == block { entry.value } else { 0 })
+        == requests_from(lines[..done], block)
     }
 
-    seen.get_or_insert(row, 0) += 1
+    by_block.get_or_insert(line.block, 0) += line.requests
   }
 
-  distinct = seen.map((row, times) => Repeated { row, times })
-  groups = distinct.group_by(same => same.row.block)
-  prove every question: totals.Question {
-    groups.entry_list().sum(entry => question.group_answer(entry.value))
-      == question.group_answer(distinct)
-  } by {
-    sum_by_groups(
-      distinct,
-      same => same.row.block,
-      groups,
-      same => same.times * question.row_answer(same.row),
-    )
-  }
-
-  groups
+  by_block.map((block, requests) => Row { block, requests })
 }
 
 // The first of the numbers that spell IPv4 addresses in IPv6.
@@ -158,14 +151,21 @@ pub spec fn Row.count_below(self, number: Int) -> Int {
 
 // How many of the row's requests come from before this address, which is in the row's block.
 // Request i is before place P just if i × S ÷ N < P, so there are P × N ÷ S of them, rounded up.
-pub fn Row.requests_before(self, address: Address) -> Int {
+pub fn Row.requests_before(self, address: Address) -> i128 {
   proved require @block.is_standard(), @block.contains(address)
   proved require address.family == :ipv6 or address.number() % (1 << 96) == 0
   claim result == @count_below(address.number())
 
   proof size_as_number(@block)
   proof blocks.is_a_range(@block, address)
-  count = if @block.covers(ipv4_mapped) { @share_around_mapped(address) } else { @share(address) }
+  count = if @block.covers(ipv4_mapped) {
+    @share_around_mapped(address)
+  } else if @requests > Int.max_value() {
+    @share_of_many(address)
+  } else {
+    @share(address)
+  }
+
   proof blocks.starts_round(@block)
   spec place = addresses_before(@block, address)
   prove is_share(count, @requests, place, @block.true_count())
@@ -206,8 +206,9 @@ proof fn share_splits(share: Int, requests: Int, place: Int, size: Int) {
 
 // Nearly every block's size is a power of two, which needs no big numbers. As a 128-bit number, an
 // IPv4 address makes both P and S 2^96 times larger, so the answer is the same.
-fn Row.share(self, address: Address) -> Int {
+fn Row.share(self, address: Address) -> i128 {
   proved require @block.has_no_host_bits(), @block.contains(address)
+  proved require @requests <= Int.max_value()  // So the products fit.
   claim is_share(result, @requests, address.number() - @block.start.number(), @block.span()) by {
     cases @block.length
   }
@@ -217,12 +218,22 @@ fn Row.share(self, address: Address) -> Int {
   high = i128(address.high - @block.start.high) * @requests
   low = i128(address.low - @block.start.low) * @requests
   prove high * (1 << 64) + low == (address.number() - @block.start.number()) * @requests
-  if @block.length > 64 { return Int(shift_up(low, 128 - @block.length)) }
-  Int(shift_up(high + shift_up(low, 64), 64 - @block.length))
+  if @block.length > 64 { return shift_up(low, 128 - @block.length) }
+  shift_up(high + shift_up(low, 64), 64 - @block.length)
 }
 
 // Divides by a power of two, and rounds up.
 fn shift_up(number: i128, shift: Int) -> i128 { -(-number >> shift) }
+
+fn Row.share_of_many(self, address: Address) -> i128 {
+  proved require @block.has_no_host_bits(), @block.contains(address)
+  claim is_share(result, @requests, address.number() - @block.start.number(), @block.span())
+
+  proof power_of_two(128 - @block.length)
+  place = big_number(address).checked_sub(big_number(@block.start))
+    else panic("the address is in the row's block")
+  big_share(@requests, place, Nat.from_u64(1).shl(128 - @block.length))
+}
 
 // How many of the block's addresses come before this one.
 spec fn addresses_before(block: Block, address: Address) -> Int {
@@ -232,7 +243,7 @@ spec fn addresses_before(block: Block, address: Address) -> Int {
   distance - min(max(address.number() - first_mapped, 0), 1 << 32)
 }
 
-fn Row.share_around_mapped(self, address: Address) -> Int {
+fn Row.share_around_mapped(self, address: Address) -> i128 {
   proved require @block.start.family == :ipv6, @block.start.number() <= first_mapped
   claim is_share(result, @requests, addresses_before(@block, address), @block.true_count())
 
@@ -242,11 +253,21 @@ fn Row.share_around_mapped(self, address: Address) -> Int {
     (i128(address.low) - ipv4_mapped.start.low).clamp(0, 1 << 32)
   }
 
-  number = Nat.from_u64(address.high).shl(64).add(Nat.from_u64(address.low))
-  place = number.checked_sub(Nat.from_u64(@block.start.low + u64(mapped_before)))
+  place = big_number(address).checked_sub(Nat.from_u64(@block.start.low + u64(mapped_before)))
     else panic("the address is in the row's block")
-  share = place.mul(Nat.from_u64(u64(@requests))).div_rem(@block.address_count())
+  big_share(@requests, place, @block.address_count())
+}
+
+fn big_number(address: Address) -> Nat {
+  Nat.from_u64(address.high).shl(64).add(Nat.from_u64(address.low))
+}
+
+fn big_share(requests: Requests, place: Nat, size: Nat) -> i128 {
+  claim is_share(result, requests, place.value(), size.value())
+
+  share = place.mul(big.Integer.from_i128(requests).magnitude).div_rem(size)
     else panic("a row's block has addresses")
-  whole = share.quotient.to_u64() else panic("a share is no more than the row's requests")
-  Int(whole) + Int(not share.remainder.is_zero())
+  whole =
+    share.quotient.to_integer().to_i128() else panic("a share is no more than the row's requests")
+  whole + Int(not share.remainder.is_zero())
 }

@@ -1,6 +1,6 @@
 import ./samples { address }
 
-fn row(prefix: Str, requests: Count) -> Row {
+fn row(prefix: Str, requests: Requests) -> Row {
   block = blocks.parse_block(prefix) catch _ { panic("the test's prefix is valid") }
   Row { block, requests }
 }
@@ -10,9 +10,9 @@ fn refusal(bytes: [u8]) -> Text {
   "accepted"
 }
 
-test "each line is a row, even if it repeats or overlaps another" {
+test "a prefix's lines add up however it's spelled, but those that only overlap don't" {
   expect parse("prefix,requests\n10.0.0.0/8,5\n::ffff:10.0.0.0/104,5\n10.1.2.3,0\n::/0,7\n")
-    == [row("10.0.0.0/8", 5), row("10.0.0.0/8", 5), row("10.1.2.3/32", 0), row("::/0", 7)]
+    == [row("10.0.0.0/8", 10), row("10.1.2.3/32", 0), row("::/0", 7)]
 }
 
 test "a spreadsheet's export is read" {
@@ -21,8 +21,8 @@ test "a spreadsheet's export is read" {
 
 test "requests go from 0 to 10^18, and may have leading zeros" {
   zeros = each("", "0", "0".repeat(40))
-  expect parse("prefix,requests\n::/0,{zeros}0\n::/0,{zeros}1000000000000000000\n")
-    == [row("::/0", 0), row("::/0", 1_000_000_000_000_000_000)]
+  expect parse("prefix,requests\n::/1,{zeros}0\n::/0,{zeros}1000000000000000000\n")
+    == [row("::/1", 0), row("::/0", 1_000_000_000_000_000_000)]
 }
 
 test "requests are digits alone" {
@@ -98,6 +98,23 @@ test "the most requests are spread exactly over the widest blocks" {
   expect row("8000::/1", most).requests_before(address("c000::")) == most / 2
   expect row("8000::/1", most).requests_before(address("c000::1")) == most / 2 + 1
   expect row("::/0", most).requests_before(address("ffff:ffff:ffff:ffff:ffff::")) == most
+}
+
+test "a total is spread exactly on both sides of 63 and 64 bits, and far beyond" {
+  total = (i128(1) << each(63, 64, 115)) + each(-1, 0, 1)
+  for (prefix, last_quarter) in [
+    ("0.0.0.0/0", "192.0.0.0"),
+    ("10.0.0.4/30", "10.0.0.7"),
+    ("8000::/1", "e000::"),
+    ("1::/64", "1::c000:0:0:0"),
+    ("1::4/126", "1::7"),
+    ("::fffe:0:0/95", "::fffe:c000:0"),
+  ] {
+    expect row(prefix, total).requests_before(address(last_quarter)) == total - total / 4
+  }
+
+  last = address("ffff:ffff:ffff:ffff:ffff:ffff:ffff:ffff")
+  expect row("8000::/1", total).requests_before(last) == total
 }
 
 test "an IPv6 row skips the IPv6 spellings of IPv4 addresses" {

@@ -235,15 +235,17 @@ pub fn traffic_text(visits: [Visit]) -> Text {
 
 fn size_of(block: Str) -> Nat { Nat.from_u64(2).pow(full_size(block) - block.size) }
 
+fn big_of(number: i128) -> Nat { big.Integer.from_i128(number).magnitude }
+
 // The ticket's rule: request i of N comes from i × S ÷ N places after the first address.
-fn place_of(request: Int, requests: Int, size: Nat) -> Nat {
-  division = Nat.from_u64(u64(request)).mul(size).div_rem(Nat.from_u64(u64(requests)))
-  (division else panic("the row has a request")).quotient
+fn place_of(request: i128, requests: i128, size: Nat) -> Nat {
+  division = big_of(request).mul(size).div_rem(big_of(requests))
+  (division else panic("the prefix has a request")).quotient
 }
 
 // Searches for the first request that comes from `place` or after it.
-fn first_request_from(place: Nat, requests: Int, size: Nat) -> Int {
-  var low = 0, high = requests
+fn first_request_from(place: Nat, requests: i128, size: Nat) -> i128 {
+  var low = i128(0), high = requests
   while low < high {
     middle = (low + high) / 2
     if place_of(middle, requests, size).compare(place) < 0 {
@@ -259,19 +261,19 @@ fn first_request_from(place: Nat, requests: Int, size: Nat) -> Int {
 // Some requests, with their site in each edition.
 pub data Flow { was: Text, now: Text, requests: i128 }
 
-// Returns a flow for each piece of each row that any request comes from.
+// Returns a flow for each piece of each prefix that any request comes from.
 pub fn flows(earlier: [Line], later: [Line], visits: [Visit]) -> List<Flow> {
   (was, now) = (ranked(earlier), ranked(later))
   all_pieces = pieces(was + now + ranked(visits.map(visit => visit.line)))
   var found = List<Flow>()
-  for visit in visits {
-    block = visit.line.block()
+  for block, rows in visits.group_by(visit => visit.line.block()) {
+    requests = rows.sum(visit => i128(visit.count()))
     inside = all_pieces.filter(piece => piece.starts_with(block))
-    var size = Nat.zero(), place = Nat.zero(), first = 0
+    var size = Nat.zero(), place = Nat.zero(), first = i128(0)
     for piece in inside { size = size.add(size_of(piece)) }
     for piece in inside {
       place = place.add(size_of(piece))
-      end = first_request_from(place, visit.count(), size)
+      end = first_request_from(place, requests, size)
       if end > first {
         (old_record, new_record) = (assignment(was, piece), assignment(now, piece))
         found.push(Flow {

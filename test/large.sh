@@ -71,6 +71,17 @@ BEGIN {
 sed 1d sites | cmp expected -
 echo '40000000000000000000000 of 1000000000000000000000000 requests move' | cmp - summary
 
+# A row for each minute of a day gives the same answer as one row with their total.
+awk 'BEGIN {
+  print "prefix,requests"
+  for (n = 0; n < 1440; n++) print "::/0," 1000000 + n "\n0.0.0.0/0," 1000000 + n
+}' > minutes.csv
+
+total=$((1440 * 1000000 + 1439 * 1440 / 2))
+printf '%s\n' prefix,requests "::/0,$total" "0.0.0.0/0,$total" > day.csv
+"$PROGRAM" impact old.map new.map day.csv > expected
+"$PROGRAM" impact old.map new.map minutes.csv | cmp expected -
+
 # A million rows repeat a /48 that's split into 65,536 blocks, and a /24 that's split into 256.
 awk 'BEGIN {
   print "prefix,site"
