@@ -135,8 +135,9 @@ Comparing editions:
   unchanged address in none. The number beside a block is how many addresses it has, and the two
   totals are how many changed. If it finishes, it exits with 1 just when some address changed.
 - Each number in `impact`'s tables and summary is what you'd get by looking up every request, one at a
-  time, in both editions. So the order of the traffic's rows changes none of them. Each request comes
-  from inside its row's prefix.
+  time, in both editions. Each request comes from inside its prefix.
+- Those numbers depend only on each prefix's total, and not on the order of the traffic's rows, or on
+  how a prefix's requests are divided among them.
 - Each site with requests has exactly one row, in order, and no other site has one. With `--moves`,
   so does each pair of sites that a request moves between, though their order is only tested.
 - For each site, before + gained − lost = after, and its moves in and out add up to its gained and

@@ -2,7 +2,7 @@
 import ./blocks { Address, Block }
 import ./capacities { Capacities }
 import ./maps { PrefixMap }
-import ./traffic { Row }
+import ./traffic { Row, has_no_repeats, requests_from }
 
 // Which requests a number counts. A blank name stands for no site.
 pub type Topic =
@@ -63,9 +63,47 @@ pub spec fn is_harmful(
     })
 }
 
-pub proof fn order_never_matters(question: Question, rows: [Row], reordered: [Row]) {
-  require is_permutation(rows, reordered)
-  claim question.answer(rows) == question.answer(reordered)
+// Only each prefix's total matters, and not how it's divided among a file's lines.
+pub proof fn division_never_matters(question: Question, lines: [Row], divided: [Row]) {
+  require every block: Block { requests_from(lines, block) == requests_from(divided, block) }
+  claim question.answer(traffic.add_up(lines)) == question.answer(traffic.add_up(divided))
+
+  same_totals(question, traffic.add_up(lines), traffic.add_up(divided))
+}
+
+pub proof fn order_never_matters(question: Question, lines: [Row], reordered: [Row]) {
+  require is_permutation(lines, reordered)
+  claim question.answer(traffic.add_up(lines)) == question.answer(traffic.add_up(reordered))
+
+  division_never_matters(question, lines, reordered)
+}
+
+// Pairs off the rows, though one with no requests may have no partner.
+proof fn same_totals(question: Question, rows: [Row], others: [Row]) {
+  decreases rows.size
+  require has_no_repeats(rows), has_no_repeats(others)
+  require every block: Block { requests_from(rows, block) == requests_from(others, block) }
+  claim question.answer(rows) == question.answer(others)
+
+  prove every at in 0..others.size {
+    requests_from(others, others[at].block) == others[at].requests
+  } by {
+    is_whole_total(others, at)
+  }
+
+  if rows.last() is some(last) {
+    is_whole_total(rows, rows.size - 1)
+    if others.find_where(other => other.block == last.block) is some(at) {
+      same_totals(question, rows[..rows.size - 1], others.without(at))
+    } else {
+      same_totals(question, rows[..rows.size - 1], others)
+    }
+  }
+}
+
+proof fn is_whole_total(rows: [Row], at: Int) {
+  require has_no_repeats(rows), 0 <= at < rows.size
+  claim requests_from(rows, rows[at].block) == rows[at].requests
 }
 
 // The rest follows a row's counts down a tree.
