@@ -78,6 +78,15 @@ ln -s next.map current
 expect_exit 0 "$PROGRAM" build -o current geo.csv
 cmp next.map old.map
 
+# A map behind a descriptor could only be written in place, so it's left alone.
+cp new.map edge.map
+onto_map() { "$@" >> edge.map 3< .; }
+for output in /dev/stdout /dev/fd/3/edge.map; do
+  expect_exit 2 onto_map "$PROGRAM" build -o "$output" geo.csv
+  expect_text err "$output can only be written in place"
+  cmp edge.map new.map
+done
+
 # Any other file is kept, by whatever name it's reached.
 cp overrides.csv kept
 ln -s kept shortcut
