@@ -32,6 +32,7 @@
     before.
 14. A build that succeeds gives MAP the same bytes with `--keep` as without it.
 15. `impact`'s answer is the same however a prefix's requests are divided among its rows.
+16. No build turns a valid map into a damaged one, however the output is named.
 
 ## Other rules that a user would notice
 
@@ -55,9 +56,11 @@
   IPv4 is written 0.0.0.0/0. A longer prefix in that block, such as ::ffff:10.0.0.0/104, is IPv4.
 - A list may repeat a prefix, unless it gives one field two different names.
 - A build stops at the first bad line, and refuses an output that's one of its lists.
-- If the output is a link, the file that it leads to is judged and replaced. It may be /dev/null, or
-  /dev/stdout, which is written directly, but not a named pipe. A file behind /dev/stdout is judged
-  like any other.
+- If the output is a link, the file that it leads to is judged and replaced. It may be /dev/null, but
+  not a named pipe.
+- An output such as /dev/stdout or /dev/fd/3/edge.map is written in place. So it may lead to a pipe, an
+  empty file or a new one, but it's refused if it leads to a map.
+- If a build's standard error leads to a map, it exits with 2 at once, and says nothing.
 - The output may be an empty file that the build can't read.
 - The output is judged just before it's saved, so a bad list is reported first.
 - `--keep`'s FILE is only judged if there's an edition to keep. Otherwise it may even be MAP itself.

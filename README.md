@@ -35,7 +35,9 @@ at the end of a line can't be seen: that list builds, without its later rows.
     2 blocks changed: 131072 IPv4 and 0 IPv6 addresses
 
 `build` only replaces a file that's empty or begins with `PFXMAP`, as a map does even if it's damaged
-further on. To put a map in place of any other file, remove that first.
+further on. To put a map in place of any other file, remove that first. It refuses a map that's named
+through a descriptor, such as /dev/stdout or /dev/fd/3/edge.map, since it couldn't replace that whole.
+/dev/null works, and so does /dev/stdout into a pipe or an empty file.
 
 With no addresses, `lookup` reads one from each line of standard input, and the last needs no line
 break. The summaries of `build`, `diff` and `impact` go to standard error. The exit code is 1 if
@@ -170,9 +172,8 @@ Saving, if nothing else changes the files during the build:
 - If it prints `kept: FILE`, it has saved a valid map at FILE, with exactly the bytes that the output
   had, and it did so before replacing the output. That `--keep` always takes effect is only tested.
 
-Those rules don't cover two cases. If two builds overlap, both may print `kept: FILE` though one's
-edition ends up in neither file. And /dev/stdout is written directly, so `-o /dev/stdout >> edge.map`
-adds to a map that's already there, and damages it.
+Those rules don't cover builds that overlap. Both may print `kept: FILE` though one's edition ends up
+in neither file.
 
 **Checked on every build:** the bytes are accepted, and read back as exactly the map that was
 compiled. That's how they're known to follow FORMAT.md: the check is proved, but apart from the

@@ -58,9 +58,12 @@ claim never uses files except [
   io.File.read_exact,
   io.read,
   io.save,
+  io.save_with,
   file_changes.snapshot,
   file_changes.Snapshot.replace_if_unchanged,
 ]
+
+claim never uses io.save_with except [can_replace_whole]
 
 // Only a build saves. It saves the map of the lists that were named, to the path that was named.
 claim before io.save(path, saved, _) {
@@ -75,7 +78,8 @@ claim before io.save(path, saved, _) {
   }
 }
 
-// It never saves over an ordinary file that has something in it, unless that begins as a map does.
+// It never saves over an ordinary file that has something in it, unless that begins as a map does
+// and can be replaced whole.
 claim before io.save(path, _, _) {
   last io.stat(examined) returned found and examined == path and was_seen_replaceable(path, found)
 }
@@ -100,7 +104,7 @@ spec fn was_seen_distinct(file: cli.File, path: Path) -> Bool {
 
 spec fn was_seen_replaceable(path: Path, found: io.Stat?) -> Bool {
   if found is some(stat) and stat.kind == :file and stat.size != 0 {
-    any io.File.read_exact(file, at, _) returned start {
+    can_replace_whole(path) returned true and any io.File.read_exact(file, at, _) returned start {
       file.name == path.display() and at == 0 and start is some(bytes) and bytes == "PFXMAP"
     }
   }
@@ -111,6 +115,11 @@ fn main() -> u8 {
   claim every run returned code { result == code }
   claim if run failed _ { result == 2 }
 
+  // After `-o /dev/stdout >> edge.map 2>&1`, even a refusal would be written into the map.
+  if Env.args().first() is some(word) and word == "build" and is_stderr_a_map() {
+    return exit_trouble
+  }
+
   command = cli.read<Command>("prefixmap", reject_repeats: true) catch e { return cli.report(e) }
   run(command) catch e {
     match e {
@@ -118,6 +127,11 @@ fn main() -> u8 {
       io.Error(error) => report(exit_trouble, "{error.unquoted()}")
     }
   }
+}
+
+// The log that a build is handed may be one that it can't look at, and that mustn't stop it.
+fn is_stderr_a_map() -> Bool {
+  (has_contents("/dev/stderr") and begins_as_map("/dev/stderr")) catch _ { false }
 }
 
 fn run(command: Command) -> u8 {
@@ -261,8 +275,7 @@ fn edition_to_keep(out: cli.File, new_edition: [u8]) -> List<u8>? {
     }
   }
 
-  stat = try io.stat(out.path())
-  if stat.kind != :file or stat.size == 0 { return none }
+  if not has_contents(out.path()) { return none }
 
   check_replaceable(out, "the output")  // A file that was named by mistake may be too big to read.
   edition = io.read(out.path())
@@ -321,17 +334,51 @@ fn check_not_a_list(target: cli.File, list_files: [cli.File], role: Str) {
 
 // Only the start of a map is looked at, so that a damaged one can be rebuilt in place.
 fn check_replaceable(target: cli.File, role: Str) {
-  stat = io.stat(target.path()) else return
-  if stat.kind != :file or stat.size == 0 { return }
+  if not has_contents(target.path()) { return }
 
   advice = "Remove it first if it's really meant to be {role}"
-  start = io.open(target.path()).read_exact(0, map_files.magic.size) catch e {
+  is_map = begins_as_map(target.path()) catch e {
     fail Trouble { message: "{target.text()} can't be read ({e.reason}). {advice}" }
   }
 
-  if start != map_files.magic.bytes {
+  if not is_map {
     fail Trouble { message: "{target.text()} isn't a prefix map. {advice}" }
   }
+
+  check_saved_whole(target, role)
+}
+
+fn has_contents(path: Path) -> Bool {
+  io.stat(path) is some(stat) and stat.kind == :file and stat.size != 0
+}
+
+fn begins_as_map(path: Path) -> Bool {
+  io.open(path).read_exact(0, map_files.magic.size) == map_files.magic.bytes
+}
+
+fn check_saved_whole(target: cli.File, role: Str) {
+  if not can_replace_whole(target.path()) {
+    fail Trouble { message: "{target.text()} can only be written in place, so it can't be {role}" }
+  }
+}
+
+type Abandoned {}
+
+// io.save writes some names in place, such as /dev/fd/3/edge.map. io.save_with refuses just those,
+// so this begins such a save, and abandons it before it changes anything.
+fn can_replace_whole(path: Path) -> Bool {
+  claim io.save_with never returned _
+
+  io.save_with(path, _ => fail Abandoned {}) catch e {
+    match e {
+      Abandoned(_) => {}
+      io.Error { reason: :busy, .. } => {}  // Another build is replacing it whole just now.
+      io.Error { reason: :invalid, .. } => return false
+      io.Error(error) => fail error
+    }
+  }
+
+  true
 }
 
 fn read_lists(files: [cli.File]) -> List<Row> {
