@@ -224,6 +224,15 @@ test "an edition isn't kept over the output, a list or anything else but a map" 
   })
 }
 
+test "forgetting the name after --keep doesn't drop the top list" with scenarios {
+  advice = "Remove it first if it's really meant to be the kept edition"
+  with_tool(() => {
+    expect run_command("build -o edge.map --keep overrides.csv geo.csv")
+      == refusal(2, "overrides.csv isn't a prefix map. {advice}")
+    expect read_file_bytes("edge.map") is none and read_file("overrides.csv") == overrides
+  })
+}
+
 test "a build that's refused keeps nothing" with scenarios {
   with_tool(() => {
     expect run_command("build --keep last.map -o old.map x.csv")

@@ -114,6 +114,14 @@ for file in /dev/null /dev/stdout /dev/stderr slow.csv twin.map missing/last.map
   [ ! -s out ]
 done
 
+# A folder is refused as such, even if the output or a list is a link out of it.
+mkdir live
+ln -s ../edge.map ../absent.map ../geo.csv live
+for output in edge.map live/edge.map live/absent.map; do
+  expect_exit 2 "$PROGRAM" build --keep live -o "$output" live/geo.csv
+  echo "prefixmap: live isn't an ordinary file, so it can't be the kept edition" | cmp - err
+done
+
 mkdir archive
 ln -s archive/last.map previous
 expect_exit 0 "$PROGRAM" build --keep previous -o edge.map overrides.csv geo.csv
