@@ -194,6 +194,22 @@ fn build(list_files: [cli.File], out: cli.File, keep: cli.File?) -> u8 {
     was_seen_distinct(out, path) and every file in list_files { was_seen_distinct(file, path) }
   }
 
+  // Whether or not there's an edition to keep, it only saves if the file after --keep is missing or
+  // could take one. So that can't be a list that was meant for the map.
+  claim before io.save(_, _, _) {
+    if keep is some(file) {
+      any io.stat(path) returned found {
+        path == file.path()
+          and if found is some(stat) {
+            stat.kind == :file
+              and was_seen_replaceable(path, found)
+              and was_seen_distinct(out, path)
+              and every list in list_files { was_seen_distinct(list, path) }
+          }
+      }
+    }
+  }
+
   // With --keep, the output is only replaced once its edition has been kept, if it has one.
   claim before io.save(_, saved, _) {
     if keep is some(file) {
