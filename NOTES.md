@@ -2,9 +2,7 @@
 
 ## Open questions about the spec
 
-- **Should `--keep` replace a FILE that's one of the lists, or any other file that isn't a map?** Its
-  ticket says "in place of whatever FILE held", but rules 6 and 7 forbid that. Taken as no: if there's
-  an edition to keep, the build exits with 2, names FILE and changes nothing.
+None.
 
 ## Rules that must always hold
 
@@ -63,9 +61,10 @@
 - If a build's standard error leads to a map, it exits with 2 at once, and says nothing.
 - The output may be an empty file that the build can't read.
 - The output is judged just before it's saved, so a bad list is reported first.
-- `--keep`'s FILE is only judged if there's an edition to keep. Otherwise it may even be MAP itself.
-- If FILE exists, it has to be an ordinary file that can be read, so not /dev/null, /dev/stdout or a
-  pipe. A link is followed, and a hard link to MAP counts as MAP. FILE doesn't take MAP's permissions.
+- If `--keep`'s FILE exists, it has to be an ordinary file that can be read and replaced, so not
+  /dev/null, /dev/stdout or a pipe. One that isn't an ordinary file is reported before a bad list.
+- A link at FILE is followed, and a hard link to MAP counts as MAP. FILE may be MAP itself only while
+  that's missing. FILE doesn't take MAP's permissions.
 - FILE is saved before MAP. If MAP then can't be replaced, a FILE that existed gets its bytes back. A
   build that's killed between the two leaves the old edition in both, and can be run again.
 - Builds don't wait for each other. If two overlap, FILE may get the edition from before both, or one

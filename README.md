@@ -63,9 +63,11 @@ about a second. Single IPv6 addresses cost much more: 200,000 scattered ones tak
     nothing kept
 
 Nothing is kept, and FILE is left alone, if the output is missing, empty, not an ordinary file, a
-damaged map or the same as the new edition. Otherwise FILE has to be new, or an ordinary file that's
-empty or begins with `PFXMAP`. If it isn't, or it's the output or a list under any name, or it can't
-be written, the build exits with 2 and leaves the output as it was.
+damaged map or the same as the new edition.
+
+Whether or not there's anything to keep, FILE has to be new, or an ordinary file that's empty or begins
+with `PFXMAP`. If it isn't, or it's the output or a list under any name, or it can't be written, the
+build exits with 2 and changes nothing.
 
 ## Will the sites cope?
 

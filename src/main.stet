@@ -85,9 +85,7 @@ claim before io.save(path, _, _) {
 }
 
 // Nor does it keep an edition in such a file.
-claim before file_changes.Snapshot.replace_if_unchanged(_, path, _) {
-  any io.stat(examined) returned found { examined == path and was_seen_replaceable(path, found) }
-}
+claim before file_changes.Snapshot.replace_if_unchanged(_, path, _) { was_judged(path) }
 
 // The only other file that's changed is the one after --keep.
 claim before file_changes.Snapshot.replace_if_unchanged(_, path, _) {
@@ -100,6 +98,10 @@ spec fn was_seen_distinct(file: cli.File, path: Path) -> Bool {
   any io.is_same_file(first, second) returned is_same {
     first == file.path() and second == path and not is_same
   }
+}
+
+spec fn was_judged(path: Path) -> Bool {
+  any io.stat(examined) returned found { examined == path and was_seen_replaceable(path, found) }
 }
 
 spec fn was_seen_replaceable(path: Path, found: io.Stat?) -> Bool {
@@ -198,15 +200,11 @@ fn build(list_files: [cli.File], out: cli.File, keep: cli.File?) -> u8 {
   // could take one. So that can't be a list that was meant for the map.
   claim before io.save(_, _, _) {
     if keep is some(file) {
-      any io.stat(path) returned found {
-        path == file.path()
-          and if found is some(stat) {
-            stat.kind == :file
-              and was_seen_replaceable(path, found)
-              and was_seen_distinct(out, path)
-              and every list in list_files { was_seen_distinct(list, path) }
-          }
-      }
+      path = file.path()
+      was_seen_ordinary_or_missing(path)
+        and was_judged(path)
+        and was_seen_distinct(out, path)
+        and every list in list_files { was_seen_distinct(list, path) }
     }
   }
 
@@ -237,11 +235,13 @@ fn build(list_files: [cli.File], out: cli.File, keep: cli.File?) -> u8 {
     }
   }
 
+  // This comes first, since the limits in package.stet deny any link out of a folder after --keep.
+  if keep is some(file) { check_ordinary(file, "the kept edition") }
   check_not_a_list(out, list_files, "the output")
   map = compiler.compile(read_lists(list_files))
   bytes = map_files.encode_checked(map)
+  if keep is some(file) { check_can_keep(file, out, list_files) }
   outcome = if keep is some(file) and edition_to_keep(out, bytes) is some(edition) {
-    check_can_keep(file, out, list_files)
     keep_and_save(file, edition, out, bytes)
     "kept: {file.text()}"
   } else {
@@ -253,6 +253,12 @@ fn build(list_files: [cli.File], out: cli.File, keep: cli.File?) -> u8 {
   io.print_error("built: {describe(map, bytes.size)}")
   if keep is not none { io.print_error(outcome) }
   0
+}
+
+spec fn was_seen_ordinary_or_missing(path: Path) -> Bool {
+  any io.stat(examined) returned found {
+    examined == path and if found is some(stat) { stat.kind == :file }
+  }
 }
 
 spec fn was_last_given(file: cli.File, edition: [u8]) -> Bool {
@@ -302,7 +308,6 @@ fn edition_to_keep(out: cli.File, new_edition: [u8]) -> List<u8>? {
 
 // The old edition is kept first, so that it's on the disk wherever the build is stopped.
 fn keep_and_save(file: cli.File, edition: [u8], out: cli.File, new_edition: [u8]) {
-  // Unlike io.save, this refuses /dev/stdout, where other output could be mixed with the edition.
   held = file_changes.snapshot(file.path())
   held.replace_if_unchanged(file.path(), edition)
   save_map(out, new_edition) catch e {
@@ -328,12 +333,21 @@ fn check_can_keep(file: cli.File, out: cli.File, list_files: [cli.File]) {
     fail Trouble { message: "{file.text()} is the output, so it can't be {role}" }
   }
 
-  if io.stat(file.path()) is some(stat) and stat.kind != :file {
-    fail Trouble { message: "{file.text()} isn't an ordinary file, so it can't be {role}" }
-  }
-
   check_not_a_list(file, list_files, role)
+  check_ordinary(file, role)
   check_replaceable(file, role)
+
+  // Unlike the output, it's read and replaced whole even if it's empty.
+  if io.stat(file.path())?.size == 0 {
+    _ = io.open(file.path())
+    check_saved_whole(file, role)
+  }
+}
+
+fn check_ordinary(target: cli.File, role: Str) {
+  if io.stat(target.path()) is some(stat) and stat.kind != :file {
+    fail Trouble { message: "{target.text()} isn't an ordinary file, so it can't be {role}" }
+  }
 }
 
 fn check_not_a_list(target: cli.File, list_files: [cli.File], role: Str) {

@@ -187,23 +187,40 @@ test "an edition is kept in place of nothing, an empty file or a damaged map" wi
   })
 }
 
-test "with nothing to keep, the build goes ahead whatever the file is" with scenarios {
+test "with nothing to keep, a missing or acceptable file is left alone" with scenarios {
   with_tool(() => {
     edition = bytes_of("old.map")
     before: [u8]? = each(none, edition[..0], edition[..edition.size - 1], edition[..])
     if before is some(bytes) { write_file("edge.map", bytes) }
-    file = each("last.map", "missing/last.map", "geo.csv", "edge.map")
+    write_file("empty.map", "")
+    write_file("damaged.map", "PFXMAP")
+    file = each("last.map", "missing/last.map", "empty.map", "damaged.map", "old.map")
+    held = read_file_bytes(file)
     expect build_keeping(file, "-o edge.map geo.csv") == "nothing kept"
     expect bytes_of("edge.map") == edition
-    expect read_file_bytes("last.map") is none and read_file("geo.csv") == geo
+    expect read_file_bytes(file) == held and read_file("geo.csv") == geo
   })
 }
 
-test "an edition isn't kept over the output, a list or anything else but a map" with scenarios {
+test "the output can only be named after --keep while it's missing" with scenarios {
+  with_tool(() => {
+    expect build_keeping("edge.map", "-o edge.map geo.csv") == "nothing kept"
+    expect run_command("build --keep edge.map -o edge.map geo.csv")
+      == refusal(2, "edge.map is the output, so it can't be the kept edition")
+    expect bytes_of("edge.map") == bytes_of("old.map")
+  })
+}
+
+test "whatever the output holds, --keep refuses it, a list or anything else but a map"
+    with scenarios {
   never_kept = ", so it can't be the kept edition"
   advice = ". Remove it first if it's really meant to be the kept edition"
   with_tool(() => {
-    edition = bytes_of("old.map")
+    expect run_command("build -o same.map overrides.csv").exit_code == 0
+    different = bytes_of("old.map")
+    edition: List<u8> = each(different, bytes_of("same.map"), different[..40], [])
+    write_file("old.map", edition)
+    io.make_folders("live")
     file_details.make_symlink("old.map", "soft")
     file_details.make_hard_link("old.map", "hard")
     write_file("locked.map", "PFXMAP")
@@ -213,6 +230,7 @@ test "an edition isn't kept over the output, a list or anything else but a map" 
       ("hard", " is the output{never_kept}"),
       ("./overrides.csv", " is one of the lists{never_kept}"),
       (".", " isn't an ordinary file{never_kept}"),
+      ("live", " isn't an ordinary file{never_kept}"),
       ("geo.csv", " isn't a prefix map{advice}"),
       ("locked.map", ": access is denied"),
     ] {

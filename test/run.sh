@@ -107,12 +107,19 @@ echo notes | cmp - late
 # An edition is only kept in an ordinary file of its own, and not in one behind a standard stream.
 cp old.map edge.map
 ln edge.map twin.map
-for file in /dev/null /dev/stdout /dev/stderr slow.csv twin.map missing/last.map shortcut link; do
-  expect_exit 2 "$PROGRAM" build --keep "$file" -o edge.map overrides.csv geo.csv
-  expect_text err "prefixmap: $file"
-  cmp edge.map old.map
-  [ ! -s out ]
+for file in /dev/null /dev/stdout /dev/stderr slow.csv twin.map shortcut link; do
+  for top_list in overrides.csv geo.csv; do  # The second leaves nothing to keep.
+    expect_exit 2 "$PROGRAM" build --keep "$file" -o edge.map "$top_list" geo.csv
+    expect_text err "prefixmap: $file"
+    cmp edge.map old.map
+    [ ! -s out ]
+  done
 done
+
+expect_exit 2 "$PROGRAM" build --keep missing/last.map -o edge.map overrides.csv geo.csv
+expect_text err 'prefixmap: missing/last.map'
+cmp edge.map old.map
+[ ! -s out ]
 
 # A folder is refused as such, even if the output or a list is a link out of it.
 mkdir live
