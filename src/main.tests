@@ -897,6 +897,11 @@ test "a release script that's run twice at once keeps the previous edition" with
   with_tool(() => check_concurrent(release, release, busy: ["changed"]))
 }
 
+test "of two different builds at once, the second keeps the first one's edition" with scenarios {
+  start = "build --keep last.map -o old.map"
+  with_tool(() => check_concurrent("{start} overrides.csv", "{start} overrides.csv geo.csv"))
+}
+
 test "different builds at once keep an edition that the output really had" with scenarios {
   inputs = ["overrides.csv", "overrides.csv geo.csv"]
   with_tool(() => {
