@@ -31,6 +31,8 @@ None.
 14. A build that succeeds gives MAP the same bytes with `--keep` as without it.
 15. `impact`'s answer is the same however a prefix's requests are divided among its rows.
 16. No build turns a valid map into a damaged one, however the output is named.
+17. A build with `--keep` never replaces a valid, different edition without keeping it, even if builds
+    overlap. Builds of one MAP end as if they had run one after another.
 
 ## Other rules that a user would notice
 
@@ -67,8 +69,11 @@ None.
   that's missing. FILE doesn't take MAP's permissions.
 - FILE is saved before MAP. If MAP then can't be replaced, a FILE that existed gets its bytes back. A
   build that's killed between the two leaves the old edition in both, and can be run again.
-- Builds don't wait for each other. If two overlap, FILE may get the edition from before both, or one
-  may exit with 2 because FILE changed under it.
+- A build's turn is an flock on MAP itself, taken once the lists are compiled. So it waits, with no time
+  limit, for any program that holds one, even `flock edge.map prefixmap build …`. MAP's disk has to
+  have such locks.
+- A build doesn't wait for a FILE that's locked, as when it's another build's MAP. It exits with 2 and
+  changes nothing. So may one of several builds that are all creating MAP.
 - The IPv4 and IPv6 trees are separate, so a default for everyone takes both 0.0.0.0/0 and ::/0.
 - An address with no assignment isn't an error, and is printed with blank fields.
 - `lookup` reports an address that it can't read, answers the rest, and exits with 2.

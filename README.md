@@ -69,6 +69,10 @@ Whether or not there's anything to keep, FILE has to be new, or an ordinary file
 with `PFXMAP`. If it isn't, or it's the output or a list under any name, or it can't be written, the
 build exits with 2 and changes nothing.
 
+Builds of the same output, with or without `--keep`, end as if they had run one after another. Each
+waits its turn to save, or in rare cases exits with 2 having changed neither file. One that's killed
+holds nobody up, and the other commands never wait.
+
 ## Will the sites cope?
 
 `impact [--capacity FILE] [--moves] OLD NEW TRAFFIC` counts requests where `diff` counts addresses.
@@ -174,9 +178,6 @@ Saving, if nothing else changes the files during the build:
 - If it prints `kept: FILE`, it has saved a valid map at FILE, with exactly the bytes that the output
   had, and it did so before replacing the output. That `--keep` always takes effect is only tested.
 
-Those rules don't cover builds that overlap. Both may print `kept: FILE` though one's edition ends up
-in neither file.
-
 **Checked on every build:** the bytes are accepted, and read back as exactly the map that was
 compiled. That's how they're known to follow FORMAT.md: the check is proved, but apart from the
 width, the writer isn't. If it slipped, the build would stop with nothing saved.
@@ -195,7 +196,7 @@ width, the writer isn't. If it slipped, the build would stop with nothing saved.
   library does that, except for a device such as /dev/stdout.
 - That `--keep` prints its line, refuses a device or a standard stream as FILE, and gives FILE its
   bytes back if the output can't be saved.
-- That builds which overlap leave a whole edition in each file.
+- That builds which overlap end as if they had run one after another.
 
 The commands are compared with two slow models on generated lists: one of 16 neighboring spots, and
 one of both families at any depth, which also covers `impact`. They're also run on 1.2 million

@@ -1,6 +1,7 @@
 // The prefixmap command. It reads the arguments and the files, and only this module uses ports.
 import cli
-import file_changes
+import file_changes { Snapshot }
+import file_details
 import io
 import system
 import ./blocks { Family }
@@ -50,26 +51,43 @@ const exit_trouble: u8 = 2
 // Why a command couldn't do its job, in words for the user.
 type Trouble { message: Text }
 
-// The only writes are atomic: a save of the output, and a replacement of the file after --keep.
+// The only writes are whole saves: of the output, and of the file after --keep.
 claim never uses files except [
   io.is_same_file,
   io.stat,
   io.open,
   io.File.read_exact,
   io.read,
+  io.open_to_write,
+  io.File.lock,
+  io.File.stat,
   io.save,
+  io.save_new,
   io.save_with,
+  file_details.resolve_link,
   file_changes.snapshot,
-  file_changes.Snapshot.replace_if_unchanged,
+  Snapshot.replace_if_unchanged,
 ]
 
+claim never uses io.save except [save_map]
+claim never uses io.save_new except [save_map]
+claim never uses Snapshot.replace_if_unchanged except [save_map, save_kept]
 claim never uses io.save_with except [can_replace_whole]
 
+// A file is opened to write only so that it can be locked, and only the output is created for that.
+claim before io.open_to_write(path, creates, _) {
+  if creates {
+    any cli.read<Command>(_, _, _, _, _) returned command {
+      command is :build(_, options) and path == options.out.path()
+    }
+  }
+}
+
 // Only a build saves. It saves the map of the lists that were named, to the path that was named.
-claim before io.save(path, saved, _) {
+claim before save_map(out, saved, _) {
   any cli.read<Command>(_, _, _, _, _) returned command {
     command is :build(named, options)
-      and path == options.out.path()
+      and out == options.out
       and any read_lists(files) returned rows {
         files == named and any map_files.encode_checked(map) returned bytes {
           map == compiler.compile(rows) and saved == bytes and layout.is_file_of(saved, map)
@@ -80,17 +98,15 @@ claim before io.save(path, saved, _) {
 
 // It never saves over an ordinary file that has something in it, unless that begins as a map does
 // and can be replaced whole.
-claim before io.save(path, _, _) {
-  last io.stat(examined) returned found and examined == path and was_seen_replaceable(path, found)
-}
+claim before io.save(path, _, _) { was_just_judged(path) }
 
-// Nor does it keep an edition in such a file.
-claim before file_changes.Snapshot.replace_if_unchanged(_, path, _) { was_judged(path) }
+// That goes for a save that expects certain bytes too, such as that of the kept edition.
+claim before Snapshot.replace_if_unchanged(_, path, _) { was_judged(path) }
 
 // The only other file that's changed is the one after --keep.
-claim before file_changes.Snapshot.replace_if_unchanged(_, path, _) {
+claim before save_kept(file, _, _) {
   any cli.read<Command>(_, _, _, _, _) returned command {
-    command is :build(_, options) and options.keep is some(kept) and path == kept.path()
+    command is :build(_, options) and options.keep == file
   }
 }
 
@@ -102,6 +118,10 @@ spec fn was_seen_distinct(file: cli.File, path: Path) -> Bool {
 
 spec fn was_judged(path: Path) -> Bool {
   any io.stat(examined) returned found { examined == path and was_seen_replaceable(path, found) }
+}
+
+spec fn was_just_judged(path: Path) -> Bool {
+  last io.stat(examined) returned found and examined == path and was_seen_replaceable(path, found)
 }
 
 spec fn was_seen_replaceable(path: Path, found: io.Stat?) -> Bool {
@@ -185,20 +205,21 @@ fn report(exit_code: u8, message: Str) -> u8 {
 
 fn build(list_files: [cli.File], out: cli.File, keep: cli.File?) -> u8 {
   // It never saves over one of the lists, and it doesn't report success without having saved.
-  claim before io.save(path, _, _) {
-    every file in list_files { was_seen_distinct(file, path) }
+  claim before save_map(target, _, _) {
+    every file in list_files { was_seen_distinct(file, target.path()) }
   }
 
-  claim if succeeds { io.save returned _ }
+  claim if succeeds { save_map returned _ }
 
   // It never keeps an edition in the output, or in one of the lists.
-  claim before file_changes.Snapshot.replace_if_unchanged(_, path, _) {
+  claim before save_kept(target, _, _) {
+    path = target.path()
     was_seen_distinct(out, path) and every file in list_files { was_seen_distinct(file, path) }
   }
 
   // Whether or not there's an edition to keep, it only saves if the file after --keep is missing or
   // could take one. So that can't be a list that was meant for the map.
-  claim before io.save(_, _, _) {
+  claim before save_map(_, _, _) {
     if keep is some(file) {
       path = file.path()
       was_seen_ordinary_or_missing(path)
@@ -208,20 +229,23 @@ fn build(list_files: [cli.File], out: cli.File, keep: cli.File?) -> u8 {
     }
   }
 
-  // With --keep, the output is only replaced once its edition has been kept, if it has one.
-  claim before io.save(_, saved, _) {
-    if keep is some(file) {
+  // With --keep, the output is only replaced once its edition has been kept, if it has one, and
+  // only if it still holds that edition.
+  claim before save_map(_, saved, expected) {
+    if keep is some(file) and expected is not :no_file {
       any edition_to_keep(source, new_edition) returned found {
         source == out
           and new_edition == saved
-          and if found is some(edition) { was_last_given(file, edition) }
+          and if found is some(edition) {
+            was_last_given(file, edition) and expected is :same_as(held) and held.bytes == edition
+          }
       }
     }
   }
 
   // The file is left alone if there's nothing to keep, and once the output has been replaced.
-  claim before file_changes.Snapshot.replace_if_unchanged(_, _, _) {
-    edition_to_keep returned some(_) and io.save never returned _
+  claim before save_kept(_, _, _) {
+    edition_to_keep returned some(_) and save_map never returned _
   }
 
   // It only says `kept:` of a file that was last given a valid map, as it was read from the output.
@@ -240,14 +264,7 @@ fn build(list_files: [cli.File], out: cli.File, keep: cli.File?) -> u8 {
   check_not_a_list(out, list_files, "the output")
   map = compiler.compile(read_lists(list_files))
   bytes = map_files.encode_checked(map)
-  if keep is some(file) { check_can_keep(file, out, list_files) }
-  outcome = if keep is some(file) and edition_to_keep(out, bytes) is some(edition) {
-    keep_and_save(file, edition, out, bytes)
-    "kept: {file.text()}"
-  } else {
-    save_map(out, bytes)
-    "nothing kept"
-  }
+  outcome = install(bytes, out, keep, list_files)
 
   // On standard output, these would spoil a map that was saved to /dev/stdout.
   io.print_error("built: {describe(map, bytes.size)}")
@@ -262,19 +279,108 @@ spec fn was_seen_ordinary_or_missing(path: Path) -> Bool {
 }
 
 spec fn was_last_given(file: cli.File, edition: [u8]) -> Bool {
-  last file_changes.Snapshot.replace_if_unchanged(_, path, bytes) returned _
-    and path == file.path()
-    and bytes == edition
+  last save_kept(target, bytes, _) returned _ and target == file and bytes == edition
 }
 
 spec fn is_valid_map(bytes: [u8]) -> Bool {
   map_files.decode(bytes) returns map and layout.is_file_of(bytes, map)
 }
 
-fn save_map(out: cli.File, bytes: [u8]) {
+// Puts the new edition in place, and returns a line that says what was kept.
+fn install(bytes: [u8], out: cli.File, keep: cli.File?, list_files: [cli.File]) -> Text {
+  if io.stat(out.path()) is none {
+    if keep is some(file) { check_can_keep(file, out, list_files) }
+    if create_map(out, bytes) { return "nothing kept" }
+  }
+
+  check_replaceable(out, "the output")  // A file that was named by mistake may be locked for good.
+  _turn = take_turn(out, forever)
+  if keep is some(file) {
+    check_can_keep(file, out, list_files)
+    if edition_to_keep(out, bytes) is some(edition) {
+      keep_and_save(file, edition, out, bytes)
+      return "kept: {file.text()}"
+    }
+  }
+
+  save_map(out, bytes, :anything)
+  "nothing kept"
+}
+
+// A missing output can't be locked, so it's only saved if it's still missing. Returns false if
+// there's now a file to take turns at instead.
+fn create_map(out: cli.File, bytes: [u8]) -> Bool {
+  save_map(out, bytes, :no_file) catch io.Error(error) {
+    match error.reason {
+      :exists => {}
+      // A name that's written in place starts out empty.
+      :invalid => _ = io.open_to_write(out.path())
+      else => fail error
+    }
+
+    return false
+  }
+
+  true
+}
+
+// Keeps other builds from replacing an ordinary file, until the result is dropped. The lock is on
+// the file itself, so it's the same under any name, and a build that's killed leaves nothing
+// behind.
+fn take_turn(target: cli.File, wait: Duration) -> io.File? {
+  while io.stat(target.path()) is some(stat) and stat.kind == :file {
+    // /dev/stdout may lead to an empty file that only our caller is allowed to open.
+    file = io.open_to_write(target.path(), create: false) catch e {
+      if e.reason is :denied and stat.size == 0 { return none }
+      fail e
+    }
+
+    file.lock(wait)
+
+    // The build before this one may have put another file in its place.
+    if io.stat(target.path()) is some(now) and now.is_same_file(file.stat()) { return file }
+  }
+
+  none
+}
+
+// What the output has to hold for a save to go ahead.
+type Expected = no_file | same_as(Snapshot) | anything
+
+fn save_map(out: cli.File, bytes: [u8], expected: Expected) {
+  claim before io.save_new(path, saved, _) {
+    file_details.resolve_link(out.path()) returned path and saved == bytes and expected is :no_file
+  }
+
+  claim before Snapshot.replace_if_unchanged(held, path, saved) {
+    path == out.path() and saved == bytes and expected == :same_as(held) and was_just_judged(path)
+  }
+
+  claim before io.save(path, saved, _) {
+    path == out.path() and saved == bytes and expected is :anything
+  }
+
+  claim if succeeds {
+    io.save_new returned _ or Snapshot.replace_if_unchanged returned _ or io.save returned _
+  }
+
   // This comes last, since a file may have appeared during a long build.
   check_replaceable(out, "the output")
-  io.save(out.path(), bytes)
+  match expected {
+    :no_file => io.save_new(file_details.resolve_link(out.path()), bytes)
+    :same_as(held) => held.replace_if_unchanged(out.path(), bytes)
+    :anything => io.save(out.path(), bytes)
+  }
+}
+
+fn save_kept(file: cli.File, bytes: [u8], expected: Snapshot) {
+  claim before Snapshot.replace_if_unchanged(_, path, saved) {
+    path == file.path() and saved == bytes
+  }
+
+  claim if succeeds { Snapshot.replace_if_unchanged returned _ }
+
+  expected.replace_if_unchanged(file.path(), bytes)
 }
 
 fn edition_to_keep(out: cli.File, new_edition: [u8]) -> List<u8>? {
@@ -309,8 +415,11 @@ fn edition_to_keep(out: cli.File, new_edition: [u8]) -> List<u8>? {
 // The old edition is kept first, so that it's on the disk wherever the build is stopped.
 fn keep_and_save(file: cli.File, edition: [u8], out: cli.File, new_edition: [u8]) {
   held = file_changes.snapshot(file.path())
-  held.replace_if_unchanged(file.path(), edition)
-  save_map(out, new_edition) catch e {
+
+  // The file may be another build's output. That build may want ours in turn, so this doesn't wait.
+  _turn = take_turn(file, 0s)
+  save_kept(file, edition, held)
+  save_map(out, new_edition, :same_as(Snapshot { bytes: edition })) catch e {
     if held.bytes is some(earlier) { put_back(file, earlier, out, edition) }
     fail e
   }
@@ -318,10 +427,9 @@ fn keep_and_save(file: cli.File, edition: [u8], out: cli.File, new_edition: [u8]
 
 // A build that replaced nothing shouldn't cost the edition to roll back to.
 fn put_back(file: cli.File, earlier: [u8], out: cli.File, edition: [u8]) {
-  kept = file_changes.Snapshot { bytes: edition }
   {
     // A save can also fail after its rename, and then the kept edition is the only copy.
-    if io.read(out.path()) == edition { kept.replace_if_unchanged(file.path(), earlier) }
+    if io.read(out.path()) == edition { save_kept(file, earlier, Snapshot { bytes: edition }) }
   } catch e {
     _ = report(exit_trouble, "{file.text()} couldn't be put back as it was ({e.reason})")
   }

@@ -894,7 +894,7 @@ test "two commands at once act as if one ran after the other" (
 
 test "a release script that's run twice at once keeps the previous edition" with scenarios {
   release = "build --keep last.map -o old.map overrides.csv geo.csv"
-  with_tool(() => check_concurrent(release, release, busy: ["changed"]))
+  with_tool(() => check_concurrent(release, release))
 }
 
 test "of two different builds at once, the second keeps the first one's edition" with scenarios {
@@ -974,10 +974,9 @@ test "builds at once end as if those that succeeded had run one after another" (
   })
 }
 
-test "different builds at once keep an edition that the output really had" with scenarios {
+test "different builds at once both succeed, and both editions survive" with scenarios {
   inputs = ["overrides.csv", "overrides.csv geo.csv"]
   with_tool(() => {
-    original = bytes_of("old.map")
     for index, names in inputs {
       expect run_command("build -o {index}.map {names}").exit_code == 0
     }
@@ -989,7 +988,7 @@ test "different builds at once keep an edition that the output really had" with 
     })
 
     winner = built.find(bytes_of("old.map")) else panic("one of the builds was saved")
-    expect outcomes[winner].stderr.ends_with("kept: last.map\n")
-    expect bytes_of("last.map") == original or bytes_of("last.map") == built[1 - winner]
+    expect outcomes.all(outcome => outcome.stderr.ends_with("kept: last.map\n"))
+    expect bytes_of("last.map") == built[1 - winner]
   })
 }
