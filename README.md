@@ -173,6 +173,8 @@ Saving, if nothing else changes the files during the build:
   their order as their priority.
 - It never writes over one of the lists, or over an ordinary file that has something in it and doesn't
   begin with `PFXMAP`.
+- With `--keep`, it only saves if FILE is missing, or is an ordinary file that's empty or begins with
+  `PFXMAP`, and is neither the output nor a list. That holds even with nothing to keep.
 - FILE is only written if the output holds a valid map that differs from the new one, and never if
   FILE is the output.
 - If it prints `kept: FILE`, it has saved a valid map at FILE, with exactly the bytes that the output
@@ -193,7 +195,8 @@ width, the writer isn't. If it slipped, the build would stop with nothing saved.
 - That records and nodes are numbered as FORMAT.md says, and that none is unused.
 - That damage to a file shows up in its checksum or its shape.
 - That a save is atomic, so that one which fails or is killed leaves the last edition whole. Stet's
-  library does that, except for a device such as /dev/stdout.
+  library does that.
+- That a build leaves a map alone if it's behind a descriptor, including standard error.
 - That `--keep` prints its line, refuses a device or a standard stream as FILE, and gives FILE its
   bytes back if the output can't be saved.
 - That builds which overlap end as if they had run one after another.
