@@ -111,7 +111,7 @@ fn add_part(edit flows: Map<Route, i128>, row: Row, part: Part, earlier: Place, 
 
   upper = part.block.half(true)
   proof blocks.halves_are_ranges(part.block)
-  proof totals.part_splits(row, part.block)
+  proof totals.part_splits(row, part.block)  // The halves' answers add up to the part's.
   proof blocks.starts_round(upper)
   middle = row.requests_before(upper.start)
   zero = Part { block: part.block.half(false), first: part.first, end: middle }

@@ -87,23 +87,15 @@ proof fn same_totals(question: Question, rows: [Row], others: [Row]) {
 
   prove every at in 0..others.size {
     requests_from(others, others[at].block) == others[at].requests
-  } by {
-    is_whole_total(others, at)
   }
 
   if rows.last() is some(last) {
-    is_whole_total(rows, rows.size - 1)
     if others.find_where(other => other.block == last.block) is some(at) {
       same_totals(question, rows[..rows.size - 1], others.without(at))
     } else {
       same_totals(question, rows[..rows.size - 1], others)
     }
   }
-}
-
-proof fn is_whole_total(rows: [Row], at: Int) {
-  require has_no_repeats(rows), 0 <= at < rows.size
-  claim requests_from(rows, rows[at].block) == rows[at].requests
 }
 
 // The rest follows a row's counts down a tree.
@@ -171,18 +163,4 @@ pub proof fn part_splits(row: Row, part: Block) {
   }
 
   blocks.halves_are_ranges(part)
-  row_splits(
-    row,
-    part.start.number(),
-    part.half(true).start.number(),
-    part.start.number() + part.span(),
-  )
-}
-
-proof fn row_splits(row: Row, from: Int, middle: Int, to: Int) {
-  require from <= middle <= to
-  claim every question: Question {
-    question.answer_between(row, from, to)
-      == question.answer_between(row, from, middle) + question.answer_between(row, middle, to)
-  }
 }
