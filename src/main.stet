@@ -160,10 +160,10 @@ fn run(command: Command) -> u8 {
   // Answers are only printed by a call that fails if they're lost, so that main can say so.
   claim never uses Stdout except [io.with_stdout]
 
-  // Each command is handed the maps that were named, in order, and its exit code is passed on.
+  // Each command is handed the files that were named, in order, and its exit code is passed on.
   claim if succeeds {
     match command {
-      :build(_, _) => build returned result
+      :build(named, options) => build(named, options.out, options.keep) returned result
       :lookup(map_file, addresses) => any lookup(map, queries) returned code {
         load(map_file) returned map and queries == addresses and code == result
       }
