@@ -67,6 +67,8 @@ claim never uses io.save except [saving.save_map]
 claim never uses io.save_new except [saving.save_map]
 claim never uses Snapshot.replace_if_unchanged except [saving.save_map, saving.save_kept]
 claim never uses io.save_with except [saving.can_replace_whole]
+claim never uses saving.save_map except [saving.install]
+claim never uses saving.save_kept except [saving.install]
 
 // A file is opened to write only so that it can be locked, and only the output is created for that.
 claim before io.open_to_write(path, creates, _) {
@@ -174,44 +176,11 @@ fn build(list_files: [cli.File], out: cli.File, keep: cli.File?) -> u8 {
 
   claim if succeeds { saving.save_map returned _ }
 
-  // It never keeps an edition in the output, or in one of the lists.
-  claim before saving.save_kept(target, _, _) {
-    path = target.path()
-    saving.was_seen_distinct(out, path)
-      and every file in list_files { saving.was_seen_distinct(file, path) }
-  }
-
-  // Whether or not there's an edition to keep, it only saves if the file after --keep is missing or
-  // could take one. So that can't be a list that was meant for the map.
-  claim before saving.save_map(_, _, _) {
-    if keep is some(file) {
-      path = file.path()
-      saving.was_seen_ordinary_or_missing(path)
-        and saving.was_judged(path)
-        and saving.was_seen_distinct(out, path)
-        and every list in list_files { saving.was_seen_distinct(list, path) }
-    }
-  }
-
-  // With --keep, the output is only replaced once its edition has been kept, if it has one, and
-  // only if it still holds that edition.
-  claim before saving.save_map(_, saved, expected) {
-    if keep is some(file) and expected is not :no_file {
-      any saving.edition_to_keep(source, new_edition) returned found {
-        source == out
-          and new_edition == saved
-          and if found is some(edition) {
-            saving.was_last_given(file, edition)
-              and expected is :same_as(held)
-              and held.bytes == edition
-          }
-      }
-    }
-  }
-
-  // The file is left alone if there's nothing to keep, and once the output has been replaced.
-  claim before saving.save_kept(_, _, _) {
-    saving.edition_to_keep returned some(_) and saving.save_map never returned _
+  // It saves by one call of `install`, with the files that were named. So what that claims
+  // of --keep is true of the whole build.
+  claim saving.install.calls.size <= 1
+  claim before saving.install(named, _) {
+    named.lists == list_files and named.out == out and named.keep == keep
   }
 
   // It only says `kept:` of a file that was last given a valid map, as it was read from the output.
@@ -227,16 +196,19 @@ fn build(list_files: [cli.File], out: cli.File, keep: cli.File?) -> u8 {
     }
   }
 
-  // This comes first, since the limits in package.stet deny any link out of a folder after --keep.
-  if keep is some(file) { saving.check_ordinary(file, "the kept edition") }
-  saving.check_not_a_list(out, list_files, "the output")
+  files = saving.Files { lists: list_files, out, keep }
+  saving.check_names(files)
   map = compiler.compile(read_lists(list_files))
   bytes = map_files.encode_checked(map)
-  outcome = saving.install(bytes, out, keep, list_files)
+  outcome = saving.install(files, bytes)
 
   // On standard output, these would spoil a map that was saved to /dev/stdout.
   io.print_error("built: {describe(map, bytes.size)}")
-  if keep is not none { io.print_error(outcome) }
+  match outcome {
+    :kept(file) => io.print_error("kept: {file.text()}")
+    :nothing_kept => if keep is not none { io.print_error("nothing kept") }
+  }
+
   0
 }
 

@@ -1,4 +1,27 @@
-// Puts a build's files in place.
+// Puts a build's files in place: the new edition at the output, MAP, and with --keep the old one at
+// FILE. No other module changes a file.
+//
+// To judge a file is to refuse the build unless that file may be replaced. A judgment goes stale
+// whenever the build waits or works for long, so each is made just before the step that relies on
+// it. The order also decides which of two faults the user hears of.
+//
+// Before the lists are read, in `check_names`:
+// 1. Refuse a FILE that isn't an ordinary file. If it's a folder, the limits in package.stet deny
+//    any link out of it, so a later step would blame MAP or a list instead.
+// 2. Refuse a MAP that's one of the lists.
+//
+// Once the map is compiled, in `install`:
+// 3. If MAP is missing, there's nothing to lock or to keep. So judge FILE, and create MAP only if
+//    it's still missing. That ends the build, unless there's now a file to take turns at.
+// 4. Judge MAP before waiting for it, since a file that was named by mistake may stay locked.
+// 5. Wait for this build's turn, which lasts to the end.
+// 6. Judge FILE, even with nothing to keep, since it may be a list that was meant for the map.
+// 7. With --keep, judge what the wait has left at MAP, since a file that isn't a map may be too big
+//    to read. Then read it.
+// 8. If that's a valid edition other than the new one, save it at FILE. That comes first, so that
+//    the old edition is on the disk wherever the build is stopped.
+// 9. Judge MAP a last time, since other programs don't take turns, and save it. If that fails, put
+//    back what FILE had.
 import cli
 import file_changes { Snapshot }
 import file_details
@@ -7,41 +30,84 @@ import ./exits { Trouble, exit_trouble, report }
 import ./layout
 import ./map_files
 
-// The log that a build is handed may be one that it can't look at, and that mustn't stop it.
-pub fn is_stderr_a_map() -> Bool {
-  (has_contents("/dev/stderr") and begins_as_map("/dev/stderr")) catch _ { false }
+// The files that a build's command line names.
+pub data Files { lists: [cli.File], out: cli.File, keep: cli.File? }
+
+pub type Outcome = kept(cli.File) | nothing_kept
+
+// What a file was named for, as a refusal puts it.
+table Role     | title: Str {
+  output       | "the output"
+  kept_edition | "the kept edition"
 }
 
-// Puts the new edition in place, and returns a line that says what was kept.
-pub fn install(bytes: [u8], out: cli.File, keep: cli.File?, list_files: [cli.File]) -> Text {
-  if io.stat(out.path()) is none {
-    if keep is some(file) { check_can_keep(file, out, list_files) }
-    if create_map(out, bytes) { return "nothing kept" }
-  }
+// The steps
 
-  check_replaceable(out, "the output")  // A file that was named by mistake may be locked for good.
-  _turn = take_turn(out, forever)
-  if keep is some(file) {
-    check_can_keep(file, out, list_files)
-    if edition_to_keep(out, bytes) is some(edition) {
-      keep_and_save(file, edition, out, bytes)
-      return "kept: {file.text()}"
+pub fn check_names(files: Files) {
+  if files.keep is some(file) and look_at(file.path()) is :not_ordinary { fail not_ordinary(file) }
+  check_not_a_list(files.out, files.lists, :output)
+}
+
+pub fn install(files: Files, new_edition: [u8]) -> Outcome {
+  // It never keeps an edition in the output, or in one of the lists.
+  claim before save_kept(target, _, _) { was_seen_apart(files, target.path()) }
+
+  // Whether or not there's an edition to keep, it only saves if the file after --keep is missing or
+  // could take one. So that can't be a list that was meant for the map.
+  claim before save_map(_, _, _) {
+    if files.keep is some(file) {
+      path = file.path()
+      was_seen_ordinary_or_missing(path) and was_judged(path) and was_seen_apart(files, path)
     }
   }
 
-  save_map(out, bytes, :anything)
-  "nothing kept"
+  // With --keep, the output is only replaced once its edition has been kept, if it has one, and
+  // only if it still holds that edition.
+  claim before save_map(_, saved, expected) {
+    if files.keep is some(file) and expected is not :no_file {
+      any edition_to_keep(source, replacement) returned found {
+        source == files.out
+          and replacement == saved
+          and if found is some(edition) {
+            was_last_given(file, edition) and expected is :same_as(held) and held.bytes == edition
+          }
+      }
+    }
+  }
+
+  // The file is left alone if there's nothing to keep, and once the output has been replaced.
+  claim before save_kept(_, _, _) {
+    edition_to_keep returned some(_) and save_map never returned _
+  }
+
+  out = files.out
+  if look_at(out.path()) is :missing {
+    if files.keep is some(file) { judge_kept_file(file, files) }
+    if create_map(out, new_edition) { return :nothing_kept }
+  }
+
+  judge_output(out)
+  _turn = take_turn(out, forever)
+  if files.keep is some(file) {
+    judge_kept_file(file, files)
+    judge_output(out)
+    if edition_to_keep(out, new_edition) is some(edition) {
+      keep_and_save(file, edition, out, new_edition)
+      return :kept(file)
+    }
+  }
+
+  save_map(out, new_edition, :anything)
+  :nothing_kept
 }
 
-// A missing output can't be locked, so it's only saved if it's still missing. Returns false if
-// there's now a file to take turns at instead.
+// Returns false if there's now a file to take turns at instead.
 fn create_map(out: cli.File, bytes: [u8]) -> Bool {
   save_map(out, bytes, :no_file) catch io.Error(error) {
-    match error.reason {
-      :exists => {}
-      // A name that's written in place starts out empty.
-      :invalid => _ = io.open_to_write(out.path())
-      else => fail error
+    if means_written_in_place(error) {
+      _ = io.open_to_write(out.path())  // Such a file starts out empty.
+    } else if error.reason is not :exists {
+      fail error
     }
 
     return false
@@ -70,45 +136,6 @@ fn take_turn(target: cli.File, wait: Duration) -> io.File? {
   none
 }
 
-// What the output has to hold for a save to go ahead.
-type Expected = no_file | same_as(Snapshot) | anything
-
-fn save_map(out: cli.File, bytes: [u8], expected: Expected) {
-  claim before io.save_new(path, saved, _) {
-    file_details.resolve_link(out.path()) returned path and saved == bytes and expected is :no_file
-  }
-
-  claim before Snapshot.replace_if_unchanged(held, path, saved) {
-    path == out.path() and saved == bytes and expected == :same_as(held) and was_just_judged(path)
-  }
-
-  claim before io.save(path, saved, _) {
-    path == out.path() and saved == bytes and expected is :anything
-  }
-
-  claim if succeeds {
-    io.save_new returned _ or Snapshot.replace_if_unchanged returned _ or io.save returned _
-  }
-
-  // This comes last, since a file may have appeared during a long build.
-  check_replaceable(out, "the output")
-  match expected {
-    :no_file => io.save_new(file_details.resolve_link(out.path()), bytes)
-    :same_as(held) => held.replace_if_unchanged(out.path(), bytes)
-    :anything => io.save(out.path(), bytes)
-  }
-}
-
-fn save_kept(file: cli.File, bytes: [u8], expected: Snapshot) {
-  claim before Snapshot.replace_if_unchanged(_, path, saved) {
-    path == file.path() and saved == bytes
-  }
-
-  claim if succeeds { Snapshot.replace_if_unchanged returned _ }
-
-  expected.replace_if_unchanged(file.path(), bytes)
-}
-
 fn edition_to_keep(out: cli.File, new_edition: [u8]) -> List<u8>? {
   // It returns what the output holds, just if that's a valid map other than the new one.
   claim if succeeds {
@@ -129,16 +156,13 @@ fn edition_to_keep(out: cli.File, new_edition: [u8]) -> List<u8>? {
     }
   }
 
-  if not has_contents(out.path()) { return none }
-
-  check_replaceable(out, "the output")  // A file that was named by mistake may be too big to read.
+  if look_at(out.path()) is not :filled { return none }
   edition = io.read(out.path())
   if edition == new_edition { return none }
   _ = map_files.decode(edition) catch _ { return none }
   edition
 }
 
-// The old edition is kept first, so that it's on the disk wherever the build is stopped.
 fn keep_and_save(file: cli.File, edition: [u8], out: cli.File, new_edition: [u8]) {
   held = file_changes.snapshot(file.path())
 
@@ -161,46 +185,100 @@ fn put_back(file: cli.File, earlier: [u8], out: cli.File, edition: [u8]) {
   }
 }
 
-fn check_can_keep(file: cli.File, out: cli.File, list_files: [cli.File]) {
-  role = "the kept edition"
-  if io.is_same_file(out.path(), file.path()) {
-    fail Trouble { message: "{file.text()} is the output, so it can't be {role}" }
+// Writing a file
+
+// What the output has to hold for a save to go ahead.
+type Expected = no_file | same_as(Snapshot) | anything
+
+fn save_map(out: cli.File, bytes: [u8], expected: Expected) {
+  claim before io.save_new(path, saved, _) {
+    file_details.resolve_link(out.path()) returned path and saved == bytes and expected is :no_file
   }
 
-  check_not_a_list(file, list_files, role)
-  check_ordinary(file, role)
-  check_replaceable(file, role)
+  claim before Snapshot.replace_if_unchanged(held, path, saved) {
+    path == out.path() and saved == bytes and expected == :same_as(held) and was_just_judged(path)
+  }
 
-  // Unlike the output, it's read and replaced whole even if it's empty.
-  if io.stat(file.path())?.size == 0 {
-    _ = io.open(file.path())
-    check_saved_whole(file, role)
+  claim before io.save(path, saved, _) {
+    path == out.path() and saved == bytes and expected is :anything
+  }
+
+  claim if succeeds {
+    io.save_new returned _ or Snapshot.replace_if_unchanged returned _ or io.save returned _
+  }
+
+  judge_output(out)
+  match expected {
+    :no_file => io.save_new(file_details.resolve_link(out.path()), bytes)
+    :same_as(held) => held.replace_if_unchanged(out.path(), bytes)
+    :anything => io.save(out.path(), bytes)
   }
 }
 
-pub fn check_ordinary(target: cli.File, role: Str) {
-  if io.stat(target.path()) is some(stat) and stat.kind != :file {
-    fail Trouble { message: "{target.text()} isn't an ordinary file, so it can't be {role}" }
+fn save_kept(file: cli.File, bytes: [u8], expected: Snapshot) {
+  claim before Snapshot.replace_if_unchanged(_, path, saved) {
+    path == file.path() and saved == bytes
   }
+
+  claim if succeeds { Snapshot.replace_if_unchanged returned _ }
+
+  expected.replace_if_unchanged(file.path(), bytes)
 }
 
-pub fn check_not_a_list(target: cli.File, list_files: [cli.File], role: Str) {
+// Judging a file
+
+// An output with no contents has nothing to lose, so it may be a device, or be written in place.
+fn judge_output(out: cli.File) {
+  if look_at(out.path()) is not :filled { return }
+  check_begins_as_map(out, :output)
+  check_can_replace_whole(out, :output)
+}
+
+// Whatever this file holds, it's read so that it can be put back, and then it's replaced whole.
+fn judge_kept_file(file: cli.File, files: Files) {
+  if io.is_same_file(files.out.path(), file.path()) {
+    fail unfit(file, "is the output", :kept_edition)
+  }
+
+  check_not_a_list(file, files.lists, :kept_edition)
+  match look_at(file.path()) {
+    :missing => return
+    :not_ordinary => fail not_ordinary(file)
+    :empty => _ = io.open(file.path())
+    :filled => check_begins_as_map(file, :kept_edition)
+  }
+
+  check_can_replace_whole(file, :kept_edition)
+}
+
+// The log that a build is handed may be one that it can't look at, and that mustn't stop it.
+pub fn is_stderr_a_map() -> Bool {
+  (look_at("/dev/stderr") is :filled and begins_as_map("/dev/stderr")) catch _ { false }
+}
+
+// What a path leads to. The last two are ordinary files.
+type Found = missing | not_ordinary | empty | filled
+
+fn look_at(path: Path) -> Found {
+  stat = io.stat(path) else return :missing
+  if stat.kind != :file { return :not_ordinary }
+  if stat.size == 0 { :empty } else { :filled }
+}
+
+fn check_not_a_list(target: cli.File, list_files: [cli.File], role: Role) {
   claim if succeeds {
     every file in list_files { was_seen_distinct(file, target.path()) }
   }
 
   for file in list_files {
     if io.is_same_file(file.path(), target.path()) {
-      fail Trouble { message: "{target.text()} is one of the lists, so it can't be {role}" }
+      fail unfit(target, "is one of the lists", role)
     }
   }
 }
 
-// Only the start of a map is looked at, so that a damaged one can be rebuilt in place.
-fn check_replaceable(target: cli.File, role: Str) {
-  if not has_contents(target.path()) { return }
-
-  advice = "Remove it first if it's really meant to be {role}"
+fn check_begins_as_map(target: cli.File, role: Role) {
+  advice = "Remove it first if it's really meant to be {role.title}"
   is_map = begins_as_map(target.path()) catch e {
     fail Trouble { message: "{target.text()} can't be read ({e.reason}). {advice}" }
   }
@@ -208,28 +286,22 @@ fn check_replaceable(target: cli.File, role: Str) {
   if not is_map {
     fail Trouble { message: "{target.text()} isn't a prefix map. {advice}" }
   }
-
-  check_saved_whole(target, role)
 }
 
-fn has_contents(path: Path) -> Bool {
-  io.stat(path) is some(stat) and stat.kind == :file and stat.size != 0
-}
-
+// Only the start of a map is looked at, so that a damaged one can be rebuilt in place.
 fn begins_as_map(path: Path) -> Bool {
   io.open(path).read_exact(0, map_files.magic.size) == map_files.magic.bytes
 }
 
-fn check_saved_whole(target: cli.File, role: Str) {
+fn check_can_replace_whole(target: cli.File, role: Role) {
   if not can_replace_whole(target.path()) {
-    fail Trouble { message: "{target.text()} can only be written in place, so it can't be {role}" }
+    fail unfit(target, "can only be written in place", role)
   }
 }
 
 type Abandoned {}
 
-// io.save writes some names in place, such as /dev/fd/3/edge.map. io.save_with refuses just those,
-// so this begins such a save, and abandons it before it changes anything.
+// Begins a whole save to see if it's refused, and abandons it before it changes anything.
 fn can_replace_whole(path: Path) -> Bool {
   claim io.save_with never returned _
 
@@ -237,24 +309,33 @@ fn can_replace_whole(path: Path) -> Bool {
     match e {
       Abandoned(_) => {}
       io.Error { reason: :busy, .. } => {}  // Another build is replacing it whole just now.
-      io.Error { reason: :invalid, .. } => return false
-      io.Error(error) => fail error
+      io.Error(error) => if means_written_in_place(error) { return false } else { fail error }
     }
   }
 
   true
 }
 
-pub spec fn was_seen_distinct(file: cli.File, path: Path) -> Bool {
-  any io.is_same_file(first, second) returned is_same {
-    first == file.path() and second == path and not is_same
-  }
+// io.save writes some names in place, such as /dev/fd/3/edge.map. io.save_new and io.save_with
+// refuse those names, with this error.
+fn means_written_in_place(error: io.Error) -> Bool { error.reason is :invalid }
+
+fn not_ordinary(file: cli.File) -> Trouble { unfit(file, "isn't an ordinary file", :kept_edition) }
+
+fn unfit(target: cli.File, reason: Str, role: Role) -> Trouble {
+  Trouble { message: "{target.text()} {reason}, so it can't be {role.title}" }
 }
 
+// Terms for the claims, here and in main
+
+// Whether some look at the path found that it could be replaced. That's all that can be claimed of
+// FILE, since MAP is looked at between FILE's judgment and its save.
 pub spec fn was_judged(path: Path) -> Bool {
   any io.stat(examined) returned found { examined == path and was_seen_replaceable(path, found) }
 }
 
+// Whether the very last look at any file found that. MAP needs this stronger claim, since the
+// weaker one would be met by step 4's judgment, however long the wait that followed it.
 pub spec fn was_just_judged(path: Path) -> Bool {
   last io.stat(examined) returned found and examined == path and was_seen_replaceable(path, found)
 }
@@ -267,10 +348,21 @@ spec fn was_seen_replaceable(path: Path, found: io.Stat?) -> Bool {
   }
 }
 
-pub spec fn was_seen_ordinary_or_missing(path: Path) -> Bool {
+spec fn was_seen_ordinary_or_missing(path: Path) -> Bool {
   any io.stat(examined) returned found {
     examined == path and if found is some(stat) { stat.kind == :file }
   }
+}
+
+pub spec fn was_seen_distinct(file: cli.File, path: Path) -> Bool {
+  any io.is_same_file(first, second) returned is_same {
+    first == file.path() and second == path and not is_same
+  }
+}
+
+// Whether the path was found to be neither the output nor a list.
+spec fn was_seen_apart(files: Files, path: Path) -> Bool {
+  was_seen_distinct(files.out, path) and every list in files.lists { was_seen_distinct(list, path) }
 }
 
 pub spec fn was_last_given(file: cli.File, edition: [u8]) -> Bool {
