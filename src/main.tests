@@ -1,4 +1,5 @@
 // These tests run the real main on a simulated machine.
+import big
 import file_details
 import server/scenarios {
   CommandResult, check_all_or_nothing, check_concurrent, read_file, read_file_bytes, run_command,
@@ -6,7 +7,7 @@ import server/scenarios {
 }
 import tasks
 import ./model { Entry, World }
-import ./wide_model { Line, Lines, Visit, Visits }
+import ./wide_model { Line, Lines, Moved, Visit, Visits }
 
 const geo = """
   prefix,site,region
@@ -22,8 +23,11 @@ const overrides = """
   """
   + "\n"
 
-// Runs a test's commands on a machine with two lists, and an edition that's built from one of them.
-fn with_tool(scene: fn()) {
+// Runs a test's commands in an empty folder.
+fn with_tool(scene: fn()) { scenarios.run(main, autostart: false, scene) }
+
+// Runs them in a folder with geo.csv, overrides.csv and old.map, which is built from geo.csv.
+fn with_old_map(scene: fn()) {
   files: List<(Str, [u8])> = [("geo.csv", geo), ("overrides.csv", overrides)]
   scenarios.run(main, autostart: false, files: files, () => {
     expect run_command("build -o old.map geo.csv").exit_code == 0
@@ -40,7 +44,7 @@ fn refusal(exit_code: u8, message: Str) -> CommandResult {
 }
 
 test "a map is built, and is valid" with scenarios {
-  with_tool(() => {
+  with_old_map(() => {
     figures = "4 records, 47 nodes, 6-bit pointers, 123 bytes\n"
     expect run_command("build -o new.map overrides.csv geo.csv")
       == CommandResult { stderr: "built: {figures}" }
@@ -49,8 +53,8 @@ test "a map is built, and is valid" with scenarios {
 }
 
 test "validate tells an invalid file from one that it can't read" with scenarios {
-  with_tool(() => {
-    write_file("cut.map", (read_file_bytes("old.map") else panic("it was built"))[..40])
+  with_old_map(() => {
+    write_file("cut.map", bytes_of("old.map")[..40])
     expect run_command("validate cut.map")
       == refusal(1, "cut.map: its checksum is wrong, so it's damaged or incomplete")
     expect run_command("validate geo.csv") == refusal(1, "geo.csv: it isn't a prefix map")
@@ -59,7 +63,7 @@ test "validate tells an invalid file from one that it can't read" with scenarios
 }
 
 test "a bad or missing list leaves the last edition alone" with scenarios {
-  with_tool(() => {
+  with_old_map(() => {
     before = read_file_bytes("old.map")
     write_file("bad.csv", "prefix,site\n::/0,fra\n::1/64,ams\n")
     expect run_command("build -o old.map overrides.csv bad.csv")
@@ -72,15 +76,17 @@ test "a bad or missing list leaves the last edition alone" with scenarios {
 }
 
 test "a build never overwrites one of its lists" with scenarios {
-  with_tool(() => {
+  with_old_map(() => {
     expect run_command("build -o ./geo.csv overrides.csv geo.csv")
       == refusal(2, "./geo.csv is one of the lists, so it can't be the output")
     expect read_file("geo.csv") == geo
   })
 }
 
+fn advice(role: Str) -> Text { "Remove it first if it's really meant to be the {role}" }
+
 fn refused_output(name: Str, reason: Str) -> CommandResult {
-  refusal(2, "{name} {reason}. Remove it first if it's really meant to be the output")
+  refusal(2, "{name} {reason}. {advice("output")}")
 }
 
 test "forgetting the map's name doesn't destroy a list" with scenarios {
@@ -111,7 +117,7 @@ test "a file is replaced just if it's empty or begins as a map does" (
   rest: List<u8>,
 ) with scenarios {
   contents = concat(["PFXMAP"[..shared], rest])
-  with_tool(() => {
+  with_old_map(() => {
     write_file("target", contents)
     file_details.make_symlink("target", "link")
     out = each("target", "link")
@@ -126,7 +132,7 @@ test "a file is replaced just if it's empty or begins as a map does" (
 }
 
 test "a file that can't be read isn't replaced, even if it's a map" with scenarios {
-  with_tool(() => {
+  with_old_map(() => {
     before = read_file_bytes("old.map")
     file_details.chmod("old.map", 0o200)
     expect run_command("build -o old.map overrides.csv")
@@ -173,7 +179,7 @@ test "a release script keeps the previous edition, even if it's run twice" with 
 }
 
 test "an edition is kept in place of nothing, an empty file or a damaged map" with scenarios {
-  with_tool(() => {
+  with_old_map(() => {
     edition = bytes_of("old.map")
     held: Str? = each(none, "", "PFXMAP, and then damage")
     if held is some(text) { write_file("last.map", text) }
@@ -188,7 +194,7 @@ test "an edition is kept in place of nothing, an empty file or a damaged map" wi
 }
 
 test "with nothing to keep, a missing or acceptable file is left alone" with scenarios {
-  with_tool(() => {
+  with_old_map(() => {
     edition = bytes_of("old.map")
     before: [u8]? = each(none, edition[..0], edition[..edition.size - 1], edition[..])
     if before is some(bytes) { write_file("edge.map", bytes) }
@@ -203,7 +209,7 @@ test "with nothing to keep, a missing or acceptable file is left alone" with sce
 }
 
 test "the output can only be named after --keep while it's missing" with scenarios {
-  with_tool(() => {
+  with_old_map(() => {
     expect build_keeping("edge.map", "-o edge.map geo.csv") == "nothing kept"
     expect run_command("build --keep edge.map -o edge.map geo.csv")
       == refusal(2, "edge.map is the output, so it can't be the kept edition")
@@ -214,8 +220,7 @@ test "the output can only be named after --keep while it's missing" with scenari
 test "whatever the output holds, --keep refuses it, a list or anything else but a map"
     with scenarios {
   never_kept = ", so it can't be the kept edition"
-  advice = ". Remove it first if it's really meant to be the kept edition"
-  with_tool(() => {
+  with_old_map(() => {
     expect run_command("build -o same.map overrides.csv").exit_code == 0
     different = bytes_of("old.map")
     edition: List<u8> = each(different, bytes_of("same.map"), different[..40], [])
@@ -231,7 +236,7 @@ test "whatever the output holds, --keep refuses it, a list or anything else but 
       ("./overrides.csv", " is one of the lists{never_kept}"),
       (".", " isn't an ordinary file{never_kept}"),
       ("live", " isn't an ordinary file{never_kept}"),
-      ("geo.csv", " isn't a prefix map{advice}"),
+      ("geo.csv", " isn't a prefix map. {advice("kept edition")}"),
       ("locked.map", ": access is denied"),
     ] {
       expect run_command("build --keep {file} -o old.map overrides.csv")
@@ -243,16 +248,15 @@ test "whatever the output holds, --keep refuses it, a list or anything else but 
 }
 
 test "forgetting the name after --keep doesn't drop the top list" with scenarios {
-  advice = "Remove it first if it's really meant to be the kept edition"
-  with_tool(() => {
+  with_old_map(() => {
     expect run_command("build -o edge.map --keep overrides.csv geo.csv")
-      == refusal(2, "overrides.csv isn't a prefix map. {advice}")
+      == refusal(2, "overrides.csv isn't a prefix map. {advice("kept edition")}")
     expect read_file_bytes("edge.map") is none and read_file("overrides.csv") == overrides
   })
 }
 
 test "a build that's refused keeps nothing" with scenarios {
-  with_tool(() => {
+  with_old_map(() => {
     expect run_command("build --keep last.map -o old.map x.csv")
       == refusal(2, "x.csv: no such file or folder")
     expect run_command("build --keep last.map -o geo.csv overrides.csv")
@@ -264,8 +268,8 @@ test "a build that's refused keeps nothing" with scenarios {
   })
 }
 
-test "if the output can't be written, the edition to roll back to isn't lost" with scenarios {
-  with_tool(() => {
+test "a read-only output is refused before anything is kept" with scenarios {
+  with_old_map(() => {
     expect build_keeping("last.map", "-o old.map overrides.csv") == "kept: last.map"
     (previous, current) = (bytes_of("last.map"), bytes_of("old.map"))
     file_details.chmod("old.map", 0o400)
@@ -275,8 +279,22 @@ test "if the output can't be written, the edition to roll back to isn't lost" wi
   })
 }
 
+test "if the disk fills once an edition is kept, the one before it is put back" with scenarios {
+  with_old_map(() => {
+    expect build_keeping("last.map", "-o old.map overrides.csv") == "kept: last.map"
+    (previous, current) = (bytes_of("last.map"), bytes_of("old.map"))
+    write_file("large.csv", "prefix,site\n::/0,{"x".repeat(10_000)}\n")
+
+    // There's room to save either small edition, but not the new one.
+    scenarios.main_host().edit_disk(disk => disk.free_bytes = 1000)
+    expect run_command("build --keep last.map -o old.map large.csv")
+      == refusal(2, "old.map: the disk is full")
+    expect bytes_of("last.map") == previous and bytes_of("old.map") == current
+  })
+}
+
 test "a reserved range's row can't take all of IPv4" with scenarios {
-  with_tool(() => {
+  with_old_map(() => {
     advice = "would assign every IPv4 address. Remove the row, or write 0.0.0.0/0 if that's meant"
     write_file("reserved.csv", "prefix,site\n::1/128,sink\n::ffff:0:0/96,sink\nfe80::/10,sink\n")
     expect run_command("build -o edge.map reserved.csv geo.csv")
@@ -290,7 +308,7 @@ test "a reserved range's row can't take all of IPv4" with scenarios {
 }
 
 test "a default for everyone is still written as 0.0.0.0/0 and ::/0" with scenarios {
-  with_tool(() => {
+  with_old_map(() => {
     write_file("default.csv", "prefix,site\n0.0.0.0/0,fra\n::/0,fra\n")
     write_file("edge.map", "")
     expect run_command("build -o edge.map default.csv").exit_code == 0
@@ -307,7 +325,7 @@ fn cut_off(name: Str, line: Int) -> CommandResult {
 }
 
 test "a download that stopped inside a line doesn't build" with scenarios {
-  with_tool(() => {
+  with_old_map(() => {
     write_file(
       "feed.csv",
       each(
@@ -324,7 +342,7 @@ test "a download that stopped inside a line doesn't build" with scenarios {
 test "wherever a list is cut, it only builds if that's at the end of a line" with scenarios {
   // Cuts fall inside the byte-order mark, the header, CR LF, quotes and characters of each size.
   whole = "\u{feff}prefix,site\r\n10.0.0.0/16,\"São, 東\" \n\r\n::/0,🌍\r\n".bytes
-  with_tool(() => {
+  with_old_map(() => {
     for size in 0..=whole.size {
       kept = whole[..size]
       write_file("feed.csv", kept)
@@ -343,14 +361,14 @@ test "wherever a list is cut, it only builds if that's at the end of a line" wit
 test "a list that isn't UTF-8 is told so, even if its line breaks end in a zero" with scenarios {
   latin_1 = concat(["prefix,site\n::/0,S", [0xe3], "o Paulo\n"])
   utf_16 = concat([[0xff, 0xfe], "prefix,site\r\n".bytes.flat_map(byte => [byte, 0])])
-  with_tool(() => {
+  with_old_map(() => {
     write_file("feed.csv", each(latin_1, utf_16))
     expect run_command("build -o old.map feed.csv") == refusal(2, "feed.csv: it isn't UTF-8 text")
   })
 }
 
 test "addresses are looked up, and the first list has the highest priority" with scenarios {
-  with_tool(() => {
+  with_old_map(() => {
     expect run_command("build -o new.map overrides.csv geo.csv").exit_code == 0
     expect run_command("lookup new.map 10.1.0.1 10.2.0.0 2001:DB8::1 ::ffff:10.0.0.1 11.0.0.0")
       == printed(0, """
@@ -365,7 +383,7 @@ test "addresses are looked up, and the first list has the highest priority" with
 }
 
 test "addresses come from standard input, and a bad one doesn't stop the rest" with scenarios {
-  with_tool(() => {
+  with_old_map(() => {
     expect run_command("lookup old.map", input: " 10.1.0.1\r\n\n10.0.0.0/8\n10.0.0.1")
       == CommandResult {
         exit_code: 2,
@@ -376,7 +394,7 @@ test "addresses come from standard input, and a bad one doesn't stop the rest" w
 }
 
 test "diff lists and counts what a new edition moves" with scenarios {
-  with_tool(() => {
+  with_old_map(() => {
     write_file("v6.csv", "prefix,region\n2001:db8:8000::/33,ca\n")
     expect run_command("build -o new.map overrides.csv v6.csv geo.csv").exit_code == 0
     expect run_command("diff old.map new.map") == CommandResult {
@@ -415,35 +433,42 @@ test "from lists to output, the commands agree with the model" (
   world: World,
 ) with scenarios {
   (earlier, later) = (model.without_repeats(first), model.without_repeats(second))
-  var queries = "", answers = "address,site,region\n"
-  for spot in 0..model.world_size {
-    queries.add("{world.address(spot)}\n")
-    answers.add("{world.address(spot)},{model.assignment(later, spot)}\n")
-  }
+  answers = List.filled_by(model.world_size, spot => {
+    (world.address(spot), model.assignment(later, spot))
+  })
 
-  var table = "prefix,addresses,old_site,old_region,new_site,new_region\n", total = i128(0)
-  moves = model.changes(earlier, later, world)
-  for (prefix, spots, move) in moves {
-    table.add("{prefix},{spots * world.spot_size},{move}\n")
-    total += spots * world.spot_size
-  }
-
-  counts = if world is :ipv4_top | :ipv4_bottom {
-    "{total} IPv4 and 0"
-  } else {
-    "0 IPv4 and {total}"
-  }
+  moved = model.changes(earlier, later, world).map(((prefix, spots, move)) => {
+    count = big.Integer.from_i128(spots * world.spot_size).magnitude
+    Moved { prefix, is_ipv4: world is :ipv4_top | :ipv4_bottom, count, move }
+  })
 
   with_tool(() => {
     build_edition("a.map", earlier, world)
     build_edition("b.map", later, world)
-    expect run_command("lookup b.map", input: queries) == CommandResult { stdout: answers }
-    expect run_command("diff a.map b.map") == CommandResult {
-      exit_code: if moves.is_empty() { 0 } else { 1 },
-      stdout: table,
-      stderr: "{moves.size.with_noun("block", "blocks")} changed: {counts} IPv6 addresses\n",
-    }
+    expect_lookups("b.map", answers)
+    expect_diff("a.map", "b.map", moved)
   })
+}
+
+fn expect_lookups(map: Str, answers: [(Text, Text)]) {
+  var queries = "", table = "address,site,region\n"
+  for (address, answer) in answers {
+    queries.add("{address}\n")
+    table.add("{address},{answer}\n")
+  }
+
+  expect run_command("lookup {map}", input: queries) == CommandResult { stdout: table }
+}
+
+fn expect_diff(old_map: Str, new_map: Str, moved: [Moved]) {
+  var table = "prefix,addresses,old_site,old_region,new_site,new_region\n"
+  for block in moved { table.add("{block.prefix},{block.count},{block.move}\n") }
+  counts = "{wide_model.total(moved, true)} IPv4 and {wide_model.total(moved, false)} IPv6"
+  expect run_command("diff {old_map} {new_map}") == CommandResult {
+    exit_code: if moved.is_empty() { 0 } else { 1 },
+    stdout: table,
+    stderr: "{moved.size.with_noun("block", "blocks")} changed: {counts} addresses\n",
+  }
 }
 
 fn build_wide_edition(name: Str, lines: [Line]) {
@@ -458,32 +483,9 @@ fn build_wide_edition(name: Str, lines: [Line]) {
 test "in both families and at any depth, lookups agree with the wide model" (drawn: Lines)
     with scenarios {
   lines = wide_model.without_repeats(drawn)
-  var queries = "", answers = "address,site,region\n"
-  for (address, answer) in wide_model.answers(lines) {
-    queries.add("{address}\n")
-    answers.add("{address},{answer}\n")
-  }
-
   with_tool(() => {
     build_wide_edition("a.map", lines)
-    expect run_command("lookup a.map", input: queries) == CommandResult { stdout: answers }
-  })
-}
-
-fn expect_wide_diff(earlier: [Line], later: [Line]) {
-  moved = wide_model.changes(earlier, later)
-  var table = "prefix,addresses,old_site,old_region,new_site,new_region\n"
-  for block in moved { table.add("{block.prefix},{block.count},{block.move}\n") }
-  counts = "{wide_model.total(moved, true)} IPv4 and {wide_model.total(moved, false)} IPv6"
-
-  with_tool(() => {
-    build_wide_edition("a.map", earlier)
-    build_wide_edition("b.map", later)
-    expect run_command("diff a.map b.map") == CommandResult {
-      exit_code: if moved.is_empty() { 0 } else { 1 },
-      stdout: table,
-      stderr: "{moved.size.with_noun("block", "blocks")} changed: {counts} addresses\n",
-    }
+    expect_lookups("a.map", wide_model.answers(lines))
   })
 }
 
@@ -493,13 +495,16 @@ test "in both families and at any depth, diff agrees with the wide model" (
   dropped: Lines,
   added: Lines,
 ) with scenarios {
-  expect_wide_diff(
-    wide_model.without_repeats(dropped + kept),
-    wide_model.without_repeats(added + kept),
-  )
+  earlier = wide_model.without_repeats(dropped + kept)
+  later = wide_model.without_repeats(added + kept)
+  with_tool(() => {
+    build_wide_edition("a.map", earlier)
+    build_wide_edition("b.map", later)
+    expect_diff("a.map", "b.map", wide_model.changes(earlier, later))
+  })
 }
 
-// Adds the editions from the ticket that asked for `impact`, and a day's and a night's traffic.
+// Runs a test's commands in a folder with old.map, new.map, and a day's and a night's traffic.
 fn with_editions(scene: fn()) {
   common = """
     prefix,site,region
@@ -566,7 +571,7 @@ test "impact says what each site gains and loses, and a new region isn't a move"
 }
 
 test "requests that lose their site are stranded, even if as many others gain one" with scenarios {
-  with_tool(() => {
+  with_old_map(() => {
     write_file("other.csv", "prefix,site\n11.0.0.0/8,fra\n")
     write_file("day.csv", "prefix,requests\n10.0.0.0/7,2\n")
     expect run_command("build -o new.map other.csv").exit_code == 0
@@ -734,7 +739,7 @@ test "a prefix's rows are added up before they're spread, even beyond 64 bits" w
 }
 
 test "sites are in order of their names' bytes, and are quoted as CSV" with scenarios {
-  with_tool(() => {
+  with_old_map(() => {
     write_file("odd.csv", "prefix,site\n::1,é\n::2,a\n::3,\"a, b\"\n::4,Z\n::5,a b\n::6,!\n")
     write_file("day.csv", "prefix,requests\n::/125,8\n")
     expect run_command("build -o new.map odd.csv").exit_code == 0
@@ -837,8 +842,8 @@ test "impact's answer is the same however a prefix's requests are divided among 
 }
 
 test "a damaged map gives no answers" with scenarios {
-  with_tool(() => {
-    var bytes = read_file_bytes("old.map") else panic("it was built")
+  with_old_map(() => {
+    var bytes = bytes_of("old.map")
     bytes[bytes.size - 6] = 'k'  // This turns the region "us" into "uk".
     write_file("bad.map", bytes)
     refused = refusal(2, "bad.map: its checksum is wrong, so it's damaged or incomplete")
@@ -852,7 +857,7 @@ test "a damaged map gives no answers" with scenarios {
 }
 
 test "whatever fails, the map is the old edition or the new one" with scenarios {
-  with_tool(() => {
+  with_old_map(() => {
     check_all_or_nothing("build -o old.map overrides.csv geo.csv", reads: [
       "validate old.map",
       "lookup old.map 10.1.0.1",
@@ -863,7 +868,7 @@ test "whatever fails, the map is the old edition or the new one" with scenarios 
 test "whatever fails, the replaced edition is kept, and a second run finishes the job"
     with scenarios {
   release = "build --keep last.map -o old.map overrides.csv geo.csv"
-  with_tool(() => {
+  with_old_map(() => {
     expect run_command("build -o last.map overrides.csv").exit_code == 0
     expect run_command("build -o new.map overrides.csv geo.csv").exit_code == 0
     (previous, current, next) = (bytes_of("last.map"), bytes_of("old.map"), bytes_of("new.map"))
@@ -889,17 +894,17 @@ test "two commands at once act as if one ran after the other" (
   first: Concurrent,
   second: Concurrent,
 ) with scenarios {
-  with_tool(() => check_concurrent(first.arguments, second.arguments))
+  with_old_map(() => check_concurrent(first.arguments, second.arguments))
 }
 
 test "a release script that's run twice at once keeps the previous edition" with scenarios {
   release = "build --keep last.map -o old.map overrides.csv geo.csv"
-  with_tool(() => check_concurrent(release, release))
+  with_old_map(() => check_concurrent(release, release))
 }
 
 test "of two different builds at once, the second keeps the first one's edition" with scenarios {
   start = "build --keep last.map -o old.map"
-  with_tool(() => check_concurrent("{start} overrides.csv", "{start} overrides.csv geo.csv"))
+  with_old_map(() => check_concurrent("{start} overrides.csv", "{start} overrides.csv geo.csv"))
 }
 
 // A build's options, and the files that they lead to.
@@ -949,7 +954,7 @@ fn is_some_order(files: Map<Text, List<u8>>, releases: [Release]) -> Bool {
 test "builds at once end as if those that succeeded had run one after another" (
   releases: [Release; 3],
 ) with scenarios {
-  with_tool(() => {
+  with_old_map(() => {
     for edition in Edition.all {
       expect run_command("build -o {edition.name} {edition.lists}").exit_code == 0
     }
@@ -976,7 +981,7 @@ test "builds at once end as if those that succeeded had run one after another" (
 
 test "different builds at once both succeed, and both editions survive" with scenarios {
   inputs = ["overrides.csv", "overrides.csv geo.csv"]
-  with_tool(() => {
+  with_old_map(() => {
     for index, names in inputs {
       expect run_command("build -o {index}.map {names}").exit_code == 0
     }

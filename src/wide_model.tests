@@ -237,7 +237,7 @@ fn size_of(block: Str) -> Nat { Nat.from_u64(2).pow(full_size(block) - block.siz
 
 fn big_of(number: i128) -> Nat { big.Integer.from_i128(number).magnitude }
 
-// The ticket's rule: request i of N comes from i × S ÷ N places after the first address.
+// README.md's rule: request i of N comes from i × S ÷ N places after the first address.
 fn place_of(request: i128, requests: i128, size: Nat) -> Nat {
   division = big_of(request).mul(size).div_rem(big_of(requests))
   (division else panic("the prefix has a request")).quotient
