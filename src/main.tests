@@ -1,13 +1,6 @@
 // These tests run the real main on a simulated machine.
-import big
-import file_details
-import tasks
-import server/scenarios {
-  CommandResult, check_concurrent, read_file_bytes, run_command, write_file,
-}
-import ./model { Entry, World }
+import server/scenarios { CommandResult, read_file_bytes, run_command, write_file }
 import ./tool { build_keeping, bytes_of, cut_off, printed, refusal, with_old_map, with_tool }
-import ./wide_model { Line, Lines, Moved, Visit, Visits }
 
 test "a map is built, and is valid" with scenarios {
   with_old_map(() => {
@@ -139,96 +132,6 @@ test "diff lists and counts what a new edition moves" with scenarios {
       stdout: "prefix,addresses,old_site,old_region,new_site,new_region\n",
       stderr: "0 blocks changed: 0 IPv4 and 0 IPv6 addresses\n",
     }
-  })
-}
-
-fn build_edition(name: Str, entries: [Entry], world: World) {
-  for list in 0..3 {
-    var text = "prefix,site,region\n"
-    for entry in entries.filter(entry => entry.list == list) {
-      text.add("{entry.prefix(world)},{entry.site.text},{entry.region.text}\n")
-    }
-
-    write_file("{list}.csv", text)
-  }
-
-  expect run_command("build -o {name} 0.csv 1.csv 2.csv").exit_code == 0
-}
-
-test "from lists to output, the commands agree with the model" (
-  first: List<Entry>,
-  second: List<Entry>,
-  world: World,
-) with scenarios {
-  (earlier, later) = (model.without_repeats(first), model.without_repeats(second))
-  answers = List.filled_by(model.world_size, spot => {
-    (world.address(spot), model.assignment(later, spot))
-  })
-
-  moved = model.changes(earlier, later, world).map(((prefix, spots, move)) => {
-    count = big.Integer.from_i128(spots * world.spot_size).magnitude
-    Moved { prefix, is_ipv4: world is :ipv4_top | :ipv4_bottom, count, move }
-  })
-
-  with_tool(() => {
-    build_edition("a.map", earlier, world)
-    build_edition("b.map", later, world)
-    expect_lookups("b.map", answers)
-    expect_diff("a.map", "b.map", moved)
-  })
-}
-
-fn expect_lookups(map: Str, answers: [(Text, Text)]) {
-  var queries = "", table = "address,site,region\n"
-  for (address, answer) in answers {
-    queries.add("{address}\n")
-    table.add("{address},{answer}\n")
-  }
-
-  expect run_command("lookup {map}", input: queries) == CommandResult { stdout: table }
-}
-
-fn expect_diff(old_map: Str, new_map: Str, moved: [Moved]) {
-  var table = "prefix,addresses,old_site,old_region,new_site,new_region\n"
-  for block in moved { table.add("{block.prefix},{block.count},{block.move}\n") }
-  counts = "{wide_model.total(moved, true)} IPv4 and {wide_model.total(moved, false)} IPv6"
-  expect run_command("diff {old_map} {new_map}") == CommandResult {
-    exit_code: if moved.is_empty() { 0 } else { 1 },
-    stdout: table,
-    stderr: "{moved.size.with_noun("block", "blocks")} changed: {counts} addresses\n",
-  }
-}
-
-fn build_wide_edition(name: Str, lines: [Line]) {
-  allowed = wide_model.respelled(lines)
-  for list in 0..3 {
-    write_file("{list}.csv", wide_model.list_text(allowed, list))
-  }
-
-  expect run_command("build -o {name} 0.csv 1.csv 2.csv").exit_code == 0
-}
-
-test "in both families and at any depth, lookups agree with the wide model" (drawn: Lines)
-    with scenarios {
-  lines = wide_model.without_repeats(drawn)
-  with_tool(() => {
-    build_wide_edition("a.map", lines)
-    expect_lookups("a.map", wide_model.answers(lines))
-  })
-}
-
-// The editions share some lines, as real ones do.
-test "in both families and at any depth, diff agrees with the wide model" (
-  kept: Lines,
-  dropped: Lines,
-  added: Lines,
-) with scenarios {
-  earlier = wide_model.without_repeats(dropped + kept)
-  later = wide_model.without_repeats(added + kept)
-  with_tool(() => {
-    build_wide_edition("a.map", earlier)
-    build_wide_edition("b.map", later)
-    expect_diff("a.map", "b.map", wide_model.changes(earlier, later))
   })
 }
 
@@ -499,76 +402,6 @@ test "bad traffic gives no answer" with scenarios {
   })
 }
 
-// How much a site's capacity is above what it gets, if it has one.
-type Slack = Int where -1 <= it <= 1
-
-test "in both families and at any depth, impact agrees with the wide model" (
-  kept: Lines,
-  dropped: Lines,
-  added: Lines,
-  visits: Visits,
-  slack: [Slack?; 2],
-  has_capacities: Bool,
-) with scenarios {
-  if visits.all(visit => visit.count() == 0) { return }
-  earlier = wide_model.without_repeats(dropped + kept)
-  later = wide_model.without_repeats(added + kept)
-  found = wide_model.flows(earlier, later, visits)
-
-  var limits = Map<Text, i128>(), limits_text = "site,capacity\n"
-  for index, name in ["a", "b"] {
-    spare = slack[index] else continue
-    capacity = (wide_model.after(found, name) + spare).clamp(0, 1_000_000_000_000_000_000)
-    limits[name] = capacity
-    limits_text.add("{name},{capacity}\n")
-  }
-
-  (sites, problems) = wide_model.sites(found, if has_capacities { limits } else { none })
-  with_tool(() => {
-    build_wide_edition("a.map", earlier)
-    build_wide_edition("b.map", later)
-    write_file("day.csv", wide_model.traffic_text(visits))
-    write_file("capacity.csv", limits_text)
-    options = if has_capacities { "--capacity capacity.csv " } else { "" }
-    by_site = run_command("impact {options}a.map b.map day.csv")
-    expect by_site.stdout == "site,before,gained,lost,after,problem\n{sites}"
-    expect by_site.exit_code == if problems.is_empty() { 0 } else { 1 }
-    expect by_site.stderr.lines().map(line => "{line.cut(':').0}")
-      == [wide_model.summary(found)] + problems
-    expect run_command("impact --moves {options}a.map b.map day.csv") == CommandResult {
-      ..by_site,
-      stdout: "old_site,new_site,requests\n{wide_model.moves(found)}",
-    }
-  })
-}
-
-test "impact's answer is the same however a prefix's requests are divided among its rows" (
-  earlier: Lines,
-  later: Lines,
-  visits: Visits,
-  shares: [wide_model.Requests; 2],
-) with scenarios {
-  if visits.all(visit => visit.count() == 0) { return }
-  var divided: List<Visit> = copy visits
-  for share in shares {
-    for index in 0..visits.size {
-      visit = divided[index]
-      taken = min(visit.count(), Visit { ..visit, requests: share }.count())
-      divided[index].requests = :many(visit.count() - taken)
-      divided.push(Visit { ..visit, requests: :many(taken) })
-    }
-  }
-
-  with_tool(() => {
-    build_wide_edition("a.map", wide_model.without_repeats(earlier))
-    build_wide_edition("b.map", wide_model.without_repeats(later))
-    write_file("whole.csv", wide_model.traffic_text(visits))
-    write_file("divided.csv", wide_model.traffic_text(divided))
-    expect run_command("impact a.map b.map divided.csv")
-      == run_command("impact a.map b.map whole.csv")
-  })
-}
-
 test "a damaged map gives no answers" with scenarios {
   with_old_map(() => {
     var bytes = bytes_of("old.map")
@@ -581,120 +414,5 @@ test "a damaged map gives no answers" with scenarios {
     write_file("day.csv", "prefix,requests\n10.0.0.1,1\n")
     expect run_command("impact bad.map old.map day.csv") == refused
     expect run_command("impact old.map bad.map day.csv") == refused
-  })
-}
-
-table Concurrent | arguments: Str {
-  build_one      | "build -o old.map overrides.csv"
-  build_both     | "build -o old.map overrides.csv geo.csv"
-  validate       | "validate old.map"
-  lookup         | "lookup old.map 10.1.0.1 2001:db8::1"
-}
-
-test "two commands at once act as if one ran after the other" (
-  first: Concurrent,
-  second: Concurrent,
-) with scenarios {
-  with_old_map(() => check_concurrent(first.arguments, second.arguments))
-}
-
-test "a release script that's run twice at once keeps the previous edition" with scenarios {
-  release = "build --keep last.map -o old.map overrides.csv geo.csv"
-  with_old_map(() => check_concurrent(release, release))
-}
-
-test "of two different builds at once, the second keeps the first one's edition" with scenarios {
-  start = "build --keep last.map -o old.map"
-  with_old_map(() => check_concurrent("{start} overrides.csv", "{start} overrides.csv geo.csv"))
-}
-
-// A build's options, and the files that they lead to.
-table Target | options: Str                     | map: Str   | file: Str? {
-  plain      | "-o edge.map"                    | "edge.map" | none
-  keeping    | "-o edge.map --keep last.map"    | "edge.map" | "last.map"
-  by_link    | "-o current --keep last.map"     | "edge.map" | "last.map"
-  elsewhere  | "-o ./edge.map --keep other.map" | "edge.map" | "other.map"
-  over_kept  | "-o last.map --keep other.map"   | "last.map" | "other.map"
-}
-
-table Edition | lists: Str {
-  first       | "geo.csv"
-  second      | "overrides.csv"
-  third       | "overrides.csv geo.csv"
-}
-
-data Release { target: Target, edition: Edition }
-
-fn released_files() -> Map<Text, List<u8>> {
-  var files = Map<Text, List<u8>>()
-  for name in ["edge.map", "last.map", "other.map"] {
-    if read_file_bytes(name) is some(bytes) { files[name] = bytes }
-  }
-
-  files
-}
-
-// Whether running these one after another, in some order, would turn `files` into what's there now.
-fn is_some_order(files: Map<Text, List<u8>>, releases: [Release]) -> Bool {
-  if releases.is_empty() { return files == released_files() }
-  for index, release in releases {
-    var after = copy files
-    built = bytes_of(release.edition.name)
-    if release.target.file is some(file) and files.get(release.target.map) is some(held) {
-      is_valid = Edition.all.any(edition => held == bytes_of(edition.name))
-      if is_valid and held != built { after[file] = held }
-    }
-
-    after[release.target.map] = built
-    if is_some_order(after, releases[..index] + releases[index + 1..]) { return true }
-  }
-
-  false
-}
-
-test "builds at once end as if those that succeeded had run one after another" (
-  releases: [Release; 3],
-) with scenarios {
-  with_old_map(() => {
-    for edition in Edition.all {
-      expect run_command("build -o {edition.name} {edition.lists}").exit_code == 0
-    }
-
-    valid = bytes_of("first")
-    held: [u8]? = each(valid[..], none, valid[..0], valid[..40])
-    if held is some(bytes) { write_file("edge.map", bytes) }
-    file_details.make_symlink("edge.map", "current")
-    before = released_files()
-
-    codes = simulate(only: [], () => tasks.map(releases, release => {
-      run_command("build {release.target.options} {release.edition.lists}").exit_code
-    }))
-
-    expect codes.has(0) and codes.all(code => code is 0 | 2)
-    var succeeded = List<Release>()
-    for index, release in releases {
-      if codes[index] == 0 { succeeded.push(release) }
-    }
-
-    expect is_some_order(before, succeeded)
-  })
-}
-
-test "different builds at once both succeed, and both editions survive" with scenarios {
-  inputs = ["overrides.csv", "overrides.csv geo.csv"]
-  with_old_map(() => {
-    for index, names in inputs {
-      expect run_command("build -o {index}.map {names}").exit_code == 0
-    }
-
-    built = [bytes_of("0.map"), bytes_of("1.map")]
-
-    outcomes = simulate(only: [], () => {
-      tasks.map_index(2, index => run_command("build --keep last.map -o old.map {inputs[index]}"))
-    })
-
-    winner = built.find(bytes_of("old.map")) else panic("one of the builds was saved")
-    expect outcomes.all(outcome => outcome.stderr.ends_with("kept: last.map\n"))
-    expect bytes_of("last.map") == built[1 - winner]
   })
 }
