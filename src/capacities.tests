@@ -28,5 +28,5 @@ test "capacities are read as traffic is" {
     == "line 2: capacity has to be digits alone, from 0 to 10^18, and not \"{cell}\""
   expect refusal(each("\n", "site\n", "site,requests\n", "site,capacity,region\n"))
     == "line 1: the header has to have just the columns site and capacity"
-  expect parse("site,capacity\nfra,10") fails BadList { line: 2, problem: :cut_off }
+  expect parse("site,capacity\nfra,10") fails BadLine { line: 2, problem: :cut_off }
 }

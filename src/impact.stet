@@ -1,7 +1,7 @@
 // Works out what each site gains and loses by a new edition, and whether it can cope.
 import ./capacities { Capacities }
+import ./csv_files { Count }
 import ./flows { Flow, total }
-import ./lists { Count }
 import ./maps { PrefixMap }
 import ./totals { Topic }
 import ./traffic { Row }

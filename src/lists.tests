@@ -102,7 +102,7 @@ test "no other prefix is refused, at any depth" (line: wide_model.Line) {
   if wide_model.respelled([line]) == [line] {
     expect parse(text, 0).size == 1
   } else {
-    expect parse(text, 0) fails BadList { line: 2, problem: :bad_prefix(_, :whole_mapped_block) }
+    expect parse(text, 0) fails BadLine { line: 2, problem: :bad_prefix(_, :whole_mapped_block) }
   }
 }
 
@@ -121,7 +121,7 @@ test "the order of a list's lines changes neither its map nor whether it's refus
   rng.shuffle(edit lines)
   shuffled = wide_model.list_text(lines, 0)
   if wide_model.has_conflict(lines) {
-    expect parse(each(text, shuffled), 0) fails BadList { problem: :conflict(_, _, _, _), .. }
+    expect parse(each(text, shuffled), 0) fails BadLine { problem: :conflict(_, _, _, _), .. }
     return
   }
 
@@ -134,14 +134,14 @@ test "the order of a list's lines changes neither its map nor whether it's refus
 
 test "a list needs a header with only known columns" {
   text = each("\n", "10.0.0.0/8,fra,eu\n", "prefix\n::/0\n", "site,region\n")
-  expect parse(text, 0) fails BadList { line: 1, problem: :bad_header }
+  expect parse(text, 0) fails BadLine { line: 1, problem: :bad_header }
   expect refusal("prefix,stie,region\n") == `line 1: the column "stie" isn't prefix, site or region`
-  expect parse("prefix,site,Site\n", 0) fails BadList { problem: :bad_csv(:duplicate_column), .. }
+  expect parse("prefix,site,Site\n", 0) fails BadLine { problem: :bad_csv(:duplicate_column), .. }
 }
 
 test "a list needs a line break at its end, even if it's empty or only a header" {
   text = each("", "prefix,site", "prefix,site\r")
-  expect parse(text, 0) fails BadList { line: 1, problem: :cut_off }
+  expect parse(text, 0) fails BadLine { line: 1, problem: :cut_off }
 }
 
 test "a bad line is refused by its number" {
@@ -150,7 +150,7 @@ test "a bad line is refused by its number" {
   expect refusal("prefix,site\n10/8,fra\n")
     == `line 2: "10/8" isn't a prefix, such as 10.0.0.0/8 or 2001:db8::/32`
   expect refusal("prefix,site\n::/0,\"a\nb\"\n") == "line 2: the site has a control character in it"
-  expect parse("prefix,site,region\n::/0,fra\n", 0) fails BadList {
+  expect parse("prefix,site,region\n::/0,fra\n", 0) fails BadLine {
     line: 2,
     problem: :bad_csv(:wrong_cell_count),
   }

@@ -3,7 +3,7 @@
 import big { Nat }
 import csv
 import ./blocks { Address, Block, ipv4_mapped }
-import ./lists { BadList, NotUtf8, Problem }
+import ./csv_files { BadLine, NotUtf8, check_columns, next_line, read_block, read_count }
 
 // A line has at most 10^18 requests, but a prefix's lines may add up to more.
 pub type Requests = i128 where it >= 0
@@ -17,7 +17,7 @@ pub NoRequests is Shown {
 }
 
 // Returns one row for each prefix, with the requests of all its lines.
-pub fn parse(bytes: [u8]) -> List<Row> fails BadList | NotUtf8 | NoRequests {
+pub fn parse(bytes: [u8]) -> List<Row> fails BadLine | NotUtf8 | NoRequests {
   claim if succeeds { bytes.size > 0 and bytes[bytes.size - 1] == '\n' }
   claim if succeeds {
     any row in result { row.requests > 0 }
@@ -29,22 +29,19 @@ pub fn parse(bytes: [u8]) -> List<Row> fails BadList | NotUtf8 | NoRequests {
 
   claim if succeeds { add_up returned result }
 
-  strict = lists.strict_csv(lists.whole_text(bytes))
-  var reader = lists.read_header(strict)
-  lists.check_columns(reader, "prefix", "requests")
-
-  var lines = List<Row>()
-  while lists.next_line(edit reader) {
-    lines.push(read_row(reader) catch problem { fail BadList { line: reader.line, problem } })
-  }
-
-  rows = add_up(lines)
+  rows = add_up(csv_files.parse(bytes, read_lines))
   if rows.all(row => row.requests == 0) { fail NoRequests {} }
   rows
 }
 
-fn read_row(reader: csv.Reader) -> Row fails Problem {
-  Row { block: lists.read_block(reader), requests: lists.read_count(reader, "requests") }
+fn read_lines(edit reader: csv.Reader) -> List<Row> {
+  check_columns(reader.names, "prefix", "requests")
+  var lines = List<Row>()
+  while next_line(edit reader) {
+    lines.push(Row { block: read_block(reader), requests: read_count(reader, "requests") })
+  }
+
+  lines
 }
 
 pub spec fn requests_from(rows: [Row], block: Block) -> Int {

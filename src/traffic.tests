@@ -57,7 +57,7 @@ test "the header has both columns and no other" {
     "prefix,requests,\n",
   )
   expect refusal(text) == "line 1: the header has to have just the columns prefix and requests"
-  expect parse("prefix,requests,Requests\n") fails BadList {
+  expect parse("prefix,requests,Requests\n") fails BadLine {
     problem: :bad_csv(:duplicate_column),
     ..,
   }
@@ -66,10 +66,10 @@ test "the header has both columns and no other" {
 test "what a list can't have is refused, even on a row with no requests" {
   start = "prefix,requests\n::/0,1\n"
   prefix = each("", "10/8", "10.1.2.3/8", "::ffff:0:0/96")
-  expect parse("{start}{prefix},0\n") fails BadList { line: 3, problem: :bad_prefix(_, _) }
-  expect parse("{start}::/0\n") fails BadList { line: 3, problem: :bad_csv(:wrong_cell_count) }
-  expect parse("{start}::/0,4") fails BadList { line: 3, problem: :cut_off }
-  expect parse("") fails BadList { line: 1, problem: :cut_off }
+  expect parse("{start}{prefix},0\n") fails BadLine { line: 3, problem: :bad_prefix(_, _) }
+  expect parse("{start}::/0\n") fails BadLine { line: 3, problem: :bad_csv(:wrong_cell_count) }
+  expect parse("{start}::/0,4") fails BadLine { line: 3, problem: :cut_off }
+  expect parse("") fails BadLine { line: 1, problem: :cut_off }
   expect parse(concat([start, [0xe3], "\n"])) fails NotUtf8 {}
 }
 
