@@ -1,7 +1,8 @@
 // Finds the blocks whose assignments differ between two editions of a map.
 import big { Nat }
 import ./blocks { Address, Block, Family, ipv4_mapped }
-import ./maps { Pointer, PrefixMap, Record, leaf_of }
+import ./maps { PrefixMap, Record, leaf_of }
+import ./walks { Place, top }
 
 pub data Change { block: Block, was: read Record, now: read Record }
 
@@ -70,64 +71,48 @@ pub fn compare(earlier: PrefixMap, later: PrefixMap) -> List<Change> {
   changes
 }
 
-// How far a walk has come in one edition.
-pub data Place { map: read PrefixMap, pointer: Pointer }
-
-pub fn top(map: PrefixMap, family: Family) -> Place { Place { map, pointer: map.root(family) } }
-
-// A record stands for both halves of its block, so it waits there for the other tree.
-pub fn Place.step(self, bit: Bool) -> Place {
-  match @pointer {
-    :record(_) => self
-    :node(index) => Place { map: @map, pointer: @map.nodes[index].child(bit) }
-  }
-}
-
-pub spec fn Place.decides(self, block: Block) -> Bool {
+// Whether each address in the block reaches a record from this place.
+spec fn is_sound(place: Place, block: Block) -> Bool {
   every address: Address {
     if block.contains(address) {
-      leaf_of(@map.nodes, @pointer, block.length, address)
-        == leaf_of(@map.nodes, @map.root(address.family), 0, address)
-    }
-  }
-}
-
-// Whether each address in the block reaches a record from here.
-spec fn Place.is_sound(self, block: Block) -> Bool {
-  every address: Address {
-    if block.contains(address) {
-      leaf_of(@map.nodes, @pointer, block.length, address) is some(index)
-        and 0 <= index < @map.records.size
+      leaf_of(place.map.nodes, place.pointer, block.length, address) is some(index)
+        and 0 <= index < place.map.records.size
     }
   }
 }
 
 // Returns the index of the record that the whole block has, if it has just one. Trees are merged,
 // so a node has more, unless the second is only for `ipv4_mapped`, where nothing is looked up.
-fn Place.sole_record(self, block: Block) -> Size? {
+fn sole_record(place: Place, block: Block) -> Size? {
   decreases 128 - block.length
-  proved require @is_sound(block), not ipv4_mapped.covers(block)
+  proved require is_sound(place, block), not ipv4_mapped.covers(block)
   claim never panics except ["deep recursion"]
-  claim if result is some(index) { index < @map.records.size }
+  claim if result is some(index) { index < place.map.records.size }
   claim if result is none {
-    @pointer is :node(index) and index < @map.nodes.size and block.length < block.start.family.bits
+    place.pointer is :node(index)
+      and index < place.map.nodes.size
+      and block.length < block.start.family.bits
   }
 
   claim every address: Address {
     if result is some(index) and block.contains(address) and not address.is_mapped() {
-      leaf_of(@map.nodes, @pointer, block.length, address) == index
+      leaf_of(place.map.nodes, place.pointer, block.length, address) == index
     }
   }
 
   proof blocks.ipv4_mapped_is_right()
-  if @pointer is :record(index) { return index }
+  if place.pointer is :record(index) { return index }
   if not block.covers(ipv4_mapped) { return none }
   inward = ipv4_mapped.start.bit(block.length)
-  :record(outer) = @step(not inward).pointer else return none
+  :record(outer) = place.step(not inward).pointer else return none
   prove block.half(not inward).contains(block.half(not inward).start)
-  prove leaf_of(@map.nodes, @pointer, block.length, block.half(not inward).start) == outer
+  prove leaf_of(place.map.nodes, place.pointer, block.length, block.half(not inward).start) == outer
   inner = block.half(inward)
-  if ipv4_mapped.covers(inner) or @step(inward).sole_record(inner) == outer { outer } else { none }
+  if ipv4_mapped.covers(inner) or sole_record(place.step(inward), inner) == outer {
+    outer
+  } else {
+    none
+  }
 }
 
 // Walks both trees together, and adds the changes inside one block.
@@ -161,9 +146,9 @@ fn add_changes(edit changes: List<Change>, block: Block, earlier: Place, later: 
   proof blocks.ipv4_mapped_is_right()
   if ipv4_mapped.covers(block) { return }
   proof blocks.mapped_start_is_covered(block)
-  prove earlier.is_sound(block) and later.is_sound(block)
+  prove is_sound(earlier, block) and is_sound(later, block)
 
-  if earlier.sole_record(block) is some(was) and later.sole_record(block) is some(now) {
+  if sole_record(earlier, block) is some(was) and sole_record(later, block) is some(now) {
     change = Change { block, was: earlier.map.records[was], now: later.map.records[now] }
     prove moved_count(earlier.map, later.map, block)
       == if change.was != change.now { block.true_count() } else { 0 }

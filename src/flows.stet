@@ -1,9 +1,9 @@
 // Counts the requests that go from each site in one edition to each site in the next.
 import ./blocks { Block }
-import ./changes { Place }
 import ./maps { PrefixMap }
 import ./totals { Question, Topic }
 import ./traffic { Row }
+import ./walks { Place, place_of }
 
 // A request's site in each edition, which is blank if it has none.
 pub data Route { was: Str, now: Str }
@@ -47,19 +47,6 @@ pub fn count(earlier: PrefixMap, later: PrefixMap, rows: [Row]) -> List<Flow> {
   }
 
   flows.map((route, requests) => Flow { route, requests })
-}
-
-fn place_of(map: PrefixMap, block: Block) -> Place {
-  claim result.map == map and result.decides(block)
-
-  var place = changes.top(map, block.start.family)
-  for position in 0..block.length {
-    invariant place.map == map and place.decides(Block { ..block, length: position })
-
-    place = place.step(block.start.bit(position))
-  }
-
-  place
 }
 
 // A block inside a row's. In order of address, the row's requests `first..end` come from it.
