@@ -1,7 +1,7 @@
 // Counts the requests that go from each site in one edition to each site in the next.
 import ./blocks { Block }
 import ./maps { PrefixMap }
-import ./totals { Question, Topic }
+import ./questions { Question, Topic }
 import ./traffic { Row }
 import ./walks { Place, place_of }
 
@@ -26,7 +26,7 @@ pub fn count(earlier: PrefixMap, later: PrefixMap, rows: [Row]) -> List<Flow> {
 
   // Each total is what looking up every request, one at a time, in both editions would give.
   claim every topic: Topic {
-    total(result, topic) == totals.requests(earlier, later, rows, topic)
+    total(result, topic) == questions.requests(earlier, later, rows, topic)
   }
 
   claim every flow in result { flow.requests > 0 }
@@ -41,7 +41,7 @@ pub fn count(earlier: PrefixMap, later: PrefixMap, rows: [Row]) -> List<Flow> {
       map_total(flows, topic) == Question { earlier, later, topic }.answer(rows[..done])
     }
 
-    proof totals.whole_row(row)
+    proof questions.whole_row(row)
     whole = Part { block: row.block, first: 0, end: row.requests }
     add_part(edit flows, row, whole, place_of(earlier, row.block), place_of(later, row.block))
   }
@@ -72,7 +72,7 @@ fn add_part(edit flows: Map<Route, i128>, row: Row, part: Part, earlier: Place, 
     every _, requests in flows { requests > 0 }
   }
 
-  proof totals.part_is_bounded(row, part.block)
+  proof questions.part_is_bounded(row, part.block)
   if part.first == part.end { return }
   if earlier.pointer is :record(was) and later.pointer is :record(now) {
     route = Route {
@@ -84,7 +84,7 @@ fn add_part(edit flows: Map<Route, i128>, row: Row, part: Part, earlier: Place, 
       Question { earlier: earlier.map, later: later.map, topic }.part_answer(row, part.block)
         == if topic.counts(route.was, route.now) { part.end - part.first } else { 0 }
     } by {
-      totals.part_is_uniform(
+      questions.part_is_uniform(
         Question { earlier: earlier.map, later: later.map, topic },
         row,
         part.block,
@@ -98,7 +98,7 @@ fn add_part(edit flows: Map<Route, i128>, row: Row, part: Part, earlier: Place, 
 
   upper = part.block.half(true)
   proof blocks.halves_are_ranges(part.block)
-  proof totals.part_splits(row, part.block)  // The halves' answers add up to the part's.
+  proof questions.part_splits(row, part.block)  // The halves' answers add up to the part's.
   proof blocks.starts_round(upper)
   middle = row.requests_before(upper.start)
   zero = Part { block: part.block.half(false), first: part.first, end: middle }

@@ -3,7 +3,7 @@ import ./capacities { Capacities }
 import ./csv_files { Count }
 import ./flows { Flow, total }
 import ./maps { PrefixMap }
-import ./totals { Topic }
+import ./questions { Topic }
 import ./traffic { Row }
 
 // A site's requests. Those that have no site share one with a blank name.
@@ -129,7 +129,7 @@ pub proof fn problems_are_harm(
   limits: Capacities?,
 ) {
   require every topic: Topic {
-    total(found, topic) == totals.requests(earlier, later, rows, topic)
+    total(found, topic) == questions.requests(earlier, later, rows, topic)
   }
 
   require every flow in found {
@@ -138,7 +138,7 @@ pub proof fn problems_are_harm(
 
   require every site in listed { site.is_true_of(found) }
   claim listed.any(site => site.problem(limits) is not none)
-    == totals.is_harmful(earlier, later, rows, limits)
+    == questions.is_harmful(earlier, later, rows, limits)
 
   prove every name: Text {
     total(found, :after(name)) >= 0

@@ -16,7 +16,7 @@ import ./map_files
 import ./maps { PrefixMap }
 import ./output
 import ./saving
-import ./totals
+import ./questions
 import ./traffic
 
 // Compiles prioritized lists of address prefixes into a map file, and inspects such files.
@@ -408,7 +408,7 @@ fn assess(
 
   // It exits with 1 just when there's a problem, whichever table it prints.
   claim if succeeds {
-    result == Int(totals.is_harmful(earlier, later, rows, limits))
+    result == Int(questions.is_harmful(earlier, later, rows, limits))
   }
 
   // It prints a line for each move or each site, and nothing else.
@@ -431,8 +431,8 @@ fn assess(
   claim if succeeds {
     any io.print_error(summary) returned _ {
       summary == output.moved_text(
-        totals.requests(earlier, later, rows, :moved),
-        totals.requests(earlier, later, rows, :all),
+        questions.requests(earlier, later, rows, :moved),
+        questions.requests(earlier, later, rows, :all),
       )
     }
   }

@@ -63,19 +63,13 @@ pub spec fn is_harmful(
     })
 }
 
-// Only each prefix's total matters, and not how it's divided among a file's lines.
+// Only each prefix's total matters, and not the order of a file's lines or how it's divided among
+// them.
 pub proof fn division_never_matters(question: Question, lines: [Row], divided: [Row]) {
   require every block: Block { requests_from(lines, block) == requests_from(divided, block) }
   claim question.answer(traffic.add_up(lines)) == question.answer(traffic.add_up(divided))
 
   same_totals(question, traffic.add_up(lines), traffic.add_up(divided))
-}
-
-pub proof fn order_never_matters(question: Question, lines: [Row], reordered: [Row]) {
-  require is_permutation(lines, reordered)
-  claim question.answer(traffic.add_up(lines)) == question.answer(traffic.add_up(reordered))
-
-  division_never_matters(question, lines, reordered)
 }
 
 // Pairs off the rows, though one with no requests may have no partner.
