@@ -111,20 +111,20 @@ test "in both families and at any depth, impact agrees with the wide model" (
   later = wide_model.without_repeats(added + kept)
   found = wide_model.flows(earlier, later, visits)
 
-  var limits = Map<Text, i128>(), limits_text = "site,capacity\n"
+  var capacities = Map<Text, i128>(), capacity_text = "site,capacity\n"
   for index, name in ["a", "b"] {
     spare = slack[index] else continue
     capacity = (wide_model.after(found, name) + spare).clamp(0, 1_000_000_000_000_000_000)
-    limits[name] = capacity
-    limits_text.add("{name},{capacity}\n")
+    capacities[name] = capacity
+    capacity_text.add("{name},{capacity}\n")
   }
 
-  (sites, problems) = wide_model.sites(found, if has_capacities { limits } else { none })
+  (sites, problems) = wide_model.sites(found, if has_capacities { capacities } else { none })
   with_tool(() => {
     build_wide_edition("a.map", earlier)
     build_wide_edition("b.map", later)
     write_file("day.csv", wide_model.traffic_text(visits))
-    write_file("capacity.csv", limits_text)
+    write_file("capacity.csv", capacity_text)
     options = if has_capacities { "--capacity capacity.csv " } else { "" }
     by_site = run_command("impact {options}a.map b.map day.csv")
     expect by_site.stdout == "site,before,gained,lost,after,problem\n{sites}"

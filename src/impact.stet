@@ -98,21 +98,21 @@ pub fn moves(found: [Flow]) -> List<Flow> {
     .sorted_by(move => (-move.requests, move.route.was, move.route.now))
 }
 
-pub fn Site.problem(self, limits: Capacities?) -> Problem? {
+pub fn Site.problem(self, capacities: Capacities?) -> Problem? {
   claim (result == :stranded) == (@name == "" and @gained > 0)
   claim (result is some(:over(_)))
     == (@name != ""
-      and limits is some(known)
+      and capacities is some(known)
       and known.get(@name) is some(capacity)
       and @after > capacity)
   claim (result == :unknown)
-    == (@name != "" and limits is some(known) and not known.has(@name) and @after != 0)
+    == (@name != "" and capacities is some(known) and not known.has(@name) and @after != 0)
 
   if @name.is_empty() {
     return if @gained > 0 { :stranded } else { none }
   }
 
-  if (try limits).get(@name) is some(capacity) {
+  if (try capacities).get(@name) is some(capacity) {
     if @after > capacity { :over(capacity) } else { none }
   } else {
     if @after != 0 { :unknown } else { none }
@@ -126,7 +126,7 @@ pub proof fn problems_are_harm(
   rows: [Row],
   found: [Flow],
   listed: [Site],
-  limits: Capacities?,
+  capacities: Capacities?,
 ) {
   require every topic: Topic {
     total(found, topic) == questions.requests(earlier, later, rows, topic)
@@ -137,8 +137,8 @@ pub proof fn problems_are_harm(
   }
 
   require every site in listed { site.is_true_of(found) }
-  claim listed.any(site => site.problem(limits) is not none)
-    == questions.is_harmful(earlier, later, rows, limits)
+  claim listed.any(site => site.problem(capacities) is not none)
+    == questions.is_harmful(earlier, later, rows, capacities)
 
   prove every name: Text {
     total(found, :after(name)) >= 0

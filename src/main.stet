@@ -141,12 +141,12 @@ fn run(command: Command) -> u8 {
         load(old_file) returned earlier and load(new_file) returned later and code == result
       }
       :impact(old_file, new_file, traffic_file, options) => any assess(
-        earlier, later, rows, limits, shows_moves,
+        earlier, later, rows, capacities, shows_moves,
       ) returned code {
         load(old_file) returned earlier
           and load(new_file) returned later
           and read_traffic(traffic_file) returned rows
-          and read_capacities(options.capacity) returned limits
+          and read_capacities(options.capacity) returned capacities
           and shows_moves == options.moves
           and code == result
       }
@@ -400,7 +400,7 @@ fn assess(
   earlier: PrefixMap,
   later: PrefixMap,
   rows: [traffic.Row],
-  limits: Capacities?,
+  capacities: Capacities?,
   shows_moves: Bool,
 ) -> u8 {
   proved require earlier.is_complete(), later.is_complete()
@@ -408,7 +408,7 @@ fn assess(
 
   // It exits with 1 just when there's a problem, whichever table it prints.
   claim if succeeds {
-    result == Int(questions.is_harmful(earlier, later, rows, limits))
+    result == Int(questions.is_harmful(earlier, later, rows, capacities))
   }
 
   // It prints a line for each move or each site, and nothing else.
@@ -421,8 +421,8 @@ fn assess(
           io.printed() == output.moves_header + impact.moves(found).flat_map(output.move_text)
         } else {
           io.printed()
-            == output.sites_header
-              + impact.sites(found).flat_map(site => output.site_text(site, site.problem(limits)))
+            == output.sites_header + impact.sites(found)
+              .flat_map(site => output.site_text(site, site.problem(capacities)))
         }
     }
   }
@@ -439,18 +439,18 @@ fn assess(
 
   found = flows.count(earlier, later, rows)
   sites = impact.sites(found)
-  if shows_moves { print_moves(impact.moves(found)) } else { print_sites(sites, limits) }
+  if shows_moves { print_moves(impact.moves(found)) } else { print_sites(sites, capacities) }
   io.print_error(output.impact_summary(sites))
-  proof impact.problems_are_harm(earlier, later, rows, found, sites, limits)
-  report_problems(sites, limits)
+  proof impact.problems_are_harm(earlier, later, rows, found, sites, capacities)
+  report_problems(sites, capacities)
 }
 
-fn report_problems(sites: [Site], limits: Capacities?) -> u8 {
-  claim result == Int(sites.any(site => site.problem(limits) is not none))
+fn report_problems(sites: [Site], capacities: Capacities?) -> u8 {
+  claim result == Int(sites.any(site => site.problem(capacities) is not none))
 
   var exit_code: u8 = 0
   for site in sites {
-    if site.problem(limits) is some(problem) {
+    if site.problem(capacities) is some(problem) {
       io.print_error(output.problem_message(site, problem))
       exit_code = exit_no
     }
@@ -459,15 +459,16 @@ fn report_problems(sites: [Site], limits: Capacities?) -> u8 {
   exit_code
 }
 
-fn print_sites(sites: [Site], limits: Capacities?) {
+fn print_sites(sites: [Site], capacities: Capacities?) {
   claim if succeeds {
     io.printed()
-      == output.sites_header + sites.flat_map(site => output.site_text(site, site.problem(limits)))
+      == output.sites_header
+        + sites.flat_map(site => output.site_text(site, site.problem(capacities)))
   }
 
   io.with_stdout(print => {
     print(output.sites_header)
-    for site in sites { print(output.site_line(site, site.problem(limits))) }
+    for site in sites { print(output.site_line(site, site.problem(capacities))) }
   })
 }
 

@@ -55,10 +55,10 @@ pub spec fn is_harmful(
   earlier: PrefixMap,
   later: PrefixMap,
   rows: [Row],
-  limits: Capacities?,
+  capacities: Capacities?,
 ) -> Bool {
   requests(earlier, later, rows, :gained("")) > 0
-    or (limits is some(known) and any site: Text {
+    or (capacities is some(known) and any site: Text {
       site != "" and requests(earlier, later, rows, :after(site)) > (known.get(site) else 0)
     })
 }
