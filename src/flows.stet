@@ -2,7 +2,7 @@
 import ./blocks { Block }
 import ./maps { PrefixMap }
 import ./questions { Question, Topic }
-import ./traffic { Row }
+import ./spreading { Row }
 import ./walks { Place, place_of }
 
 // A request's site in each edition, which is blank if it has none.

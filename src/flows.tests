@@ -1,6 +1,7 @@
 import ./compiler { compile }
 import ./lists
 import ./samples { row }
+import ./traffic
 import ./wide_model { Line, Lines, Visit, Visits }
 
 fn counted(earlier: [compiler.Row], later: [compiler.Row], lines: Str) -> List<Text> {

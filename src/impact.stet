@@ -4,7 +4,7 @@ import ./csv_files { Count }
 import ./flows { Flow, total }
 import ./maps { PrefixMap }
 import ./questions { Topic }
-import ./traffic { Row }
+import ./spreading { Row }
 
 // A site's requests. Those that have no site share one with a blank name.
 pub data Site { name: Str, before: i128 = 0, gained: i128 = 0, lost: i128 = 0, after: i128 = 0 }

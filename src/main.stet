@@ -15,8 +15,9 @@ import ./lists
 import ./map_files
 import ./maps { PrefixMap }
 import ./output
-import ./saving
 import ./questions
+import ./saving
+import ./spreading
 import ./traffic
 
 // Compiles prioritized lists of address prefixes into a map file, and inspects such files.
@@ -367,7 +368,7 @@ fn print_changes(found: [Change]) {
   })
 }
 
-fn read_traffic(file: cli.File) -> List<traffic.Row> {
+fn read_traffic(file: cli.File) -> List<spreading.Row> {
   claim if succeeds {
     every row in result { row.block.is_standard() }
   }
@@ -399,7 +400,7 @@ fn read_capacities(named: cli.File?) -> Capacities? {
 fn assess(
   earlier: PrefixMap,
   later: PrefixMap,
-  rows: [traffic.Row],
+  rows: [spreading.Row],
   capacities: Capacities?,
   shows_moves: Bool,
 ) -> u8 {

@@ -2,7 +2,8 @@
 import ./blocks { Address, Block }
 import ./capacities { Capacities }
 import ./maps { PrefixMap }
-import ./traffic { Row, has_no_repeats, requests_from }
+import ./spreading { Row }
+import ./traffic { has_no_repeats, requests_from }
 
 // Which requests a number counts. A blank name stands for no site.
 pub type Topic =
@@ -120,7 +121,7 @@ pub proof fn whole_row(row: Row) {
   }
 
   prove every request in 0..row.requests { start <= row.source_number(request) < end } by {
-    traffic.comes_from_its_block(row, request)
+    spreading.comes_from_its_block(row, request)
     blocks.is_a_range(row.block, row.source(request))
   }
 }
@@ -144,7 +145,7 @@ pub proof fn part_is_uniform(question: Question, row: Row, part: Block, is_count
       question.counts(row.source(request)) == is_counted
     }
   } by {
-    traffic.comes_from_its_block(row, request)
+    spreading.comes_from_its_block(row, request)
     blocks.is_a_range(part, row.source(request))
   }
 }
