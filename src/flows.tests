@@ -1,10 +1,10 @@
-import ./compiler { compile }
+import ./compiler { Row, compile }
 import ./lists
 import ./samples { row }
 import ./traffic
 import ./wide_model { Line, Lines, Visit, Visits }
 
-fn counted(earlier: [compiler.Row], later: [compiler.Row], lines: Str) -> List<Text> {
+fn counted(earlier: [Row], later: [Row], lines: Str) -> List<Text> {
   (first, second) = (compile(earlier), compile(later))
   flows = count(first, second, traffic.parse("prefix,requests\n{lines}\n"))
   listed(flows)
@@ -40,7 +40,7 @@ test "what a tree holds for the IPv6 spellings of IPv4 gets no request" {
 
 fn map_of(lines: [Line]) -> PrefixMap {
   allowed = wide_model.respelled(lines)
-  var rows = List<compiler.Row>()
+  var rows = List<Row>()
   for list in 0..3 {
     rows.append(lists.parse(wide_model.list_text(allowed, list), list))
   }
@@ -71,7 +71,7 @@ test "in both families and at any depth, the flows are the wide model's" (
 
   expected = listed(by_route.map((route, requests) => Flow { route, requests }))
   (first, second) = (map_of(earlier), map_of(later))
-  rows = traffic.parse(wide_model.traffic_text(visits))
-  expect listed(count(first, second, rows)) == expected
-  expect listed(count(first, second, rows.reversed())) == expected
+  demands = traffic.parse(wide_model.traffic_text(visits))
+  expect listed(count(first, second, demands)) == expected
+  expect listed(count(first, second, demands.reversed())) == expected
 }

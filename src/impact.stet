@@ -4,7 +4,7 @@ import ./csv_files { Count }
 import ./flows { Flow, total }
 import ./maps { PrefixMap }
 import ./questions { Topic }
-import ./spreading { Row }
+import ./spreading { Demand }
 
 // A site's requests. Those that have no site share one with a blank name.
 pub data Site { name: Str, before: i128 = 0, gained: i128 = 0, lost: i128 = 0, after: i128 = 0 }
@@ -123,13 +123,13 @@ pub fn Site.problem(self, capacities: Capacities?) -> Problem? {
 pub proof fn problems_are_harm(
   earlier: PrefixMap,
   later: PrefixMap,
-  rows: [Row],
+  demands: [Demand],
   found: [Flow],
   listed: [Site],
   capacities: Capacities?,
 ) {
   require every topic: Topic {
-    total(found, topic) == questions.requests(earlier, later, rows, topic)
+    total(found, topic) == questions.requests(earlier, later, demands, topic)
   }
 
   require every flow in found {
@@ -138,7 +138,7 @@ pub proof fn problems_are_harm(
 
   require every site in listed { site.is_true_of(found) }
   claim listed.any(site => site.problem(capacities) is not none)
-    == questions.is_harmful(earlier, later, rows, capacities)
+    == questions.is_harmful(earlier, later, demands, capacities)
 
   prove every name: Text {
     total(found, :after(name)) >= 0

@@ -17,7 +17,7 @@ import ./maps { PrefixMap }
 import ./output
 import ./questions
 import ./saving
-import ./spreading
+import ./spreading { Demand }
 import ./traffic
 
 // Compiles prioritized lists of address prefixes into a map file, and inspects such files.
@@ -142,11 +142,11 @@ fn run(command: Command) -> u8 {
         load(old_file) returned earlier and load(new_file) returned later and code == result
       }
       :impact(old_file, new_file, traffic_file, options) => any assess(
-        earlier, later, rows, capacities, shows_moves,
+        earlier, later, demands, capacities, shows_moves,
       ) returned code {
         load(old_file) returned earlier
           and load(new_file) returned later
-          and read_traffic(traffic_file) returned rows
+          and read_traffic(traffic_file) returned demands
           and read_capacities(options.capacity) returned capacities
           and shows_moves == options.moves
           and code == result
@@ -368,14 +368,14 @@ fn print_changes(found: [Change]) {
   })
 }
 
-fn read_traffic(file: cli.File) -> List<spreading.Row> {
+fn read_traffic(file: cli.File) -> List<Demand> {
   claim if succeeds {
-    every row in result { row.block.is_standard() }
+    every demand in result { demand.block.is_standard() }
   }
 
   claim if succeeds {
     any io.read(path, _) returned bytes {
-      path == file.path() and traffic.parse(bytes) returns rows and rows == result
+      path == file.path() and traffic.parse(bytes) returns demands and demands == result
     }
   }
 
@@ -400,16 +400,16 @@ fn read_capacities(named: cli.File?) -> Capacities? {
 fn assess(
   earlier: PrefixMap,
   later: PrefixMap,
-  rows: [spreading.Row],
+  demands: [Demand],
   capacities: Capacities?,
   shows_moves: Bool,
 ) -> u8 {
   proved require earlier.is_complete(), later.is_complete()
-  proved require every row in rows { row.block.is_standard() }
+  proved require every demand in demands { demand.block.is_standard() }
 
   // It exits with 1 just when there's a problem, whichever table it prints.
   claim if succeeds {
-    result == Int(questions.is_harmful(earlier, later, rows, capacities))
+    result == Int(questions.is_harmful(earlier, later, demands, capacities))
   }
 
   // It prints a line for each move or each site, and nothing else.
@@ -417,7 +417,7 @@ fn assess(
     any flows.count(first, second, counted) returned found {
       first == earlier
         and second == later
-        and counted == rows
+        and counted == demands
         and if shows_moves {
           io.printed() == output.moves_header + impact.moves(found).flat_map(output.move_text)
         } else {
@@ -432,17 +432,17 @@ fn assess(
   claim if succeeds {
     any io.print_error(summary) returned _ {
       summary == output.moved_text(
-        questions.requests(earlier, later, rows, :moved),
-        questions.requests(earlier, later, rows, :all),
+        questions.requests(earlier, later, demands, :moved),
+        questions.requests(earlier, later, demands, :all),
       )
     }
   }
 
-  found = flows.count(earlier, later, rows)
+  found = flows.count(earlier, later, demands)
   sites = impact.sites(found)
   if shows_moves { print_moves(impact.moves(found)) } else { print_sites(sites, capacities) }
   io.print_error(output.impact_summary(sites))
-  proof impact.problems_are_harm(earlier, later, rows, found, sites, capacities)
+  proof impact.problems_are_harm(earlier, later, demands, found, sites, capacities)
   report_problems(sites, capacities)
 }
 

@@ -5,7 +5,8 @@ import ./blocks { Address, Block, ipv4_mapped }
 // A line has at most 10^18 requests, but a prefix's lines may add up to more.
 pub type Requests = i128 where it >= 0
 
-pub data Row { block: Block, requests: Requests }
+// A prefix, with the requests of all the traffic's lines for it.
+pub data Demand { block: Block, requests: Requests }
 
 // The rule
 
@@ -13,20 +14,20 @@ pub data Row { block: Block, requests: Requests }
 const first_mapped = 0xffff << 32
 
 // With N requests and S addresses, request i comes from i × S ÷ N places after the first address.
-spec fn Row.place(self, request: Int) -> Int {
+spec fn Demand.place(self, request: Int) -> Int {
   if @requests == 0 { 0 } else { request * @block.true_count() / @requests }
 }
 
 // That address as a 128-bit number. An IPv4 address is in the top 32 bits, and an IPv6 block's
 // addresses skip the 2^32 that spell those.
-pub spec fn Row.source_number(self, request: Int) -> Int {
+pub spec fn Demand.source_number(self, request: Int) -> Int {
   start = @block.start.number()
   if @block.start.family == :ipv4 { return start + @place(request) * (1 << 96) }
   number = start + @place(request)
   if start <= first_mapped <= number { number + (1 << 32) } else { number }
 }
 
-pub spec fn Row.source(self, request: Int) -> Address {
+pub spec fn Demand.source(self, request: Int) -> Address {
   number = @source_number(request)
   Address {
     family: @block.start.family,
@@ -35,16 +36,16 @@ pub spec fn Row.source(self, request: Int) -> Address {
   }
 }
 
-// Goes through the row's requests one at a time, and counts those from below this number.
-pub spec fn Row.count_below(self, number: Int) -> Int {
+// Goes through the demand's requests one at a time, and counts those from below this number.
+pub spec fn Demand.count_below(self, number: Int) -> Int {
   range_list(0, @requests).count(request => @source_number(request) < number)
 }
 
 // Counting by that rule, without going through the requests
 
-// How many of the row's requests come from before this address, which is in the row's block.
+// How many of the demand's requests come from before this address, which is in the demand's block.
 // Request i is before place P just if i × S ÷ N < P, so there are P × N ÷ S of them, rounded up.
-pub fn Row.requests_before(self, address: Address) -> i128 {
+pub fn Demand.requests_before(self, address: Address) -> i128 {
   proved require @block.is_standard(), @block.contains(address)
   proved require address.family == :ipv6 or address.number() % (1 << 96) == 0
   claim result == @count_below(address.number())
@@ -82,7 +83,7 @@ spec fn addresses_before(block: Block, address: Address) -> Int {
 
 // Nearly every block's size is a power of two, which needs no big numbers. As a 128-bit number, an
 // IPv4 address makes both P and S 2^96 times larger, so the answer is the same.
-fn Row.share(self, address: Address) -> i128 {
+fn Demand.share(self, address: Address) -> i128 {
   proved require @block.has_no_host_bits(), @block.contains(address)
   proved require @requests <= Int.max_value()  // So the products fit.
   claim is_share(result, @requests, address.number() - @block.start.number(), @block.span()) by {
@@ -103,19 +104,19 @@ fn shift_up(number: i128, shift: Int) -> i128 { -(-number >> shift) }
 
 // This is `share` in big numbers, for a total of 2^63 or more, whose products might not fit in an
 // i128. It takes at least ten lines for one prefix to reach that.
-fn Row.share_of_many(self, address: Address) -> i128 {
+fn Demand.share_of_many(self, address: Address) -> i128 {
   proved require @block.has_no_host_bits(), @block.contains(address)
   claim is_share(result, @requests, address.number() - @block.start.number(), @block.span())
 
   proof power_of_two(128 - @block.length)
   place = big_number(address).checked_sub(big_number(@block.start))
-    else panic("the address is in the row's block")
+    else panic("the address is in the demand's block")
   big_share(@requests, place, Nat.from_u64(1).shl(128 - @block.length))
 }
 
 // A block around ::ffff:0:0/96 leaves those addresses out, so its size isn't a power of two. It
 // needs big numbers however few its requests are.
-fn Row.share_around_mapped(self, address: Address) -> i128 {
+fn Demand.share_around_mapped(self, address: Address) -> i128 {
   proved require @block.start.family == :ipv6, @block.start.number() <= first_mapped
   claim is_share(result, @requests, addresses_before(@block, address), @block.true_count())
 
@@ -126,7 +127,7 @@ fn Row.share_around_mapped(self, address: Address) -> i128 {
   }
 
   place = big_number(address).checked_sub(Nat.from_u64(@block.start.low + u64(mapped_before)))
-    else panic("the address is in the row's block")
+    else panic("the address is in the demand's block")
   big_share(@requests, place, @block.address_count())
 }
 
@@ -138,23 +139,23 @@ fn big_share(requests: Requests, place: Nat, size: Nat) -> i128 {
   claim is_share(result, requests, place.value(), size.value())
 
   share = place.mul(big.Integer.from_i128(requests).magnitude).div_rem(size)
-    else panic("a row's block has addresses")
-  whole =
-    share.quotient.to_integer().to_i128() else panic("a share is no more than the row's requests")
+    else panic("a demand's block has addresses")
+  whole = share.quotient.to_integer().to_i128()
+    else panic("a share is no more than the demand's requests")
   whole + Int(not share.remainder.is_zero())
 }
 
 // Lemmas
 
-// Every request comes from its row's own block, and from an address that `lookup` can be asked for.
-pub proof fn comes_from_its_block(row: Row, request: Int) {
-  require row.block.is_standard(), 0 <= request < row.requests
-  claim row.block.contains(row.source(request)) and not row.source(request).is_mapped()
-  claim row.source(request).number() == row.source_number(request)
+// Every request comes from its own block, and from an address that `lookup` can be asked for.
+pub proof fn comes_from_its_block(demand: Demand, request: Int) {
+  require demand.block.is_standard(), 0 <= request < demand.requests
+  claim demand.block.contains(demand.source(request)) and not demand.source(request).is_mapped()
+  claim demand.source(request).number() == demand.source_number(request)
 
-  size_as_number(row.block)
-  prove 0 <= row.place(request) < row.block.true_count()
-  blocks.is_a_range(row.block, row.source(request))
+  size_as_number(demand.block)
+  prove 0 <= demand.place(request) < demand.block.true_count()
+  blocks.is_a_range(demand.block, demand.source(request))
 }
 
 proof fn size_as_number(block: Block) {
@@ -194,15 +195,15 @@ proof fn share_splits(share: Int, requests: Int, place: Int, size: Int) {
   claim every request in 0..requests { (request * size / requests < place) == (request < share) }
 }
 
-proof fn first_requests_are_below(row: Row, number: Int, count: Int) {
-  require 0 <= count <= row.requests
-  require every request in 0..row.requests {
-    (row.source_number(request) < number) == (request < count)
+proof fn first_requests_are_below(demand: Demand, number: Int, count: Int) {
+  require 0 <= count <= demand.requests
+  require every request in 0..demand.requests {
+    (demand.source_number(request) < number) == (request < count)
   }
 
-  claim row.count_below(number) == count
+  claim demand.count_below(number) == count
 
-  count_of_smaller(row.requests, count)
+  count_of_smaller(demand.requests, count)
 }
 
 proof fn count_of_smaller(end: Int, count: Int) {

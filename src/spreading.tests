@@ -1,30 +1,30 @@
 import ./samples { address }
 
-fn row(prefix: Str, requests: Requests) -> Row {
+fn demand(prefix: Str, requests: Requests) -> Demand {
   block = blocks.parse_block(prefix) catch _ { panic("the test's prefix is valid") }
-  Row { block, requests }
+  Demand { block, requests }
 }
 
 test "five requests in a /24 come from .0, .51, .102, .153 and .204" {
   last = each(0..256)
   expected = [0, 51, 102, 153, 204].count(source => source < last)
-  expect row("10.2.0.0/24", 5).requests_before(address("10.2.0.{last}")) == expected
-  expect row("::200/120", 5).requests_before(address("::{(0x200 + last).hex(1)}")) == expected
+  expect demand("10.2.0.0/24", 5).requests_before(address("10.2.0.{last}")) == expected
+  expect demand("::200/120", 5).requests_before(address("::{(0x200 + last).hex(1)}")) == expected
 }
 
 test "with more requests than addresses, the first addresses get the odd ones" {
   before =
-    List.filled_by(4, last => row("10.0.0.0/30", 6).requests_before(address("10.0.0.{last}")))
+    List.filled_by(4, last => demand("10.0.0.0/30", 6).requests_before(address("10.0.0.{last}")))
   expect before == [0, 2, 3, 5]
 }
 
 test "the most requests are spread exactly over the widest blocks" {
   most = 1_000_000_000_000_000_000
-  expect row("0.0.0.0/0", most).requests_before(address("0.0.0.1")) == 232_830_644
-  expect row("8000::/1", most).requests_before(address("8000::1")) == 1
-  expect row("8000::/1", most).requests_before(address("c000::")) == most / 2
-  expect row("8000::/1", most).requests_before(address("c000::1")) == most / 2 + 1
-  expect row("::/0", most).requests_before(address("ffff:ffff:ffff:ffff:ffff::")) == most
+  expect demand("0.0.0.0/0", most).requests_before(address("0.0.0.1")) == 232_830_644
+  expect demand("8000::/1", most).requests_before(address("8000::1")) == 1
+  expect demand("8000::/1", most).requests_before(address("c000::")) == most / 2
+  expect demand("8000::/1", most).requests_before(address("c000::1")) == most / 2 + 1
+  expect demand("::/0", most).requests_before(address("ffff:ffff:ffff:ffff:ffff::")) == most
 }
 
 test "a total is spread exactly on both sides of 63 and 64 bits, and far beyond" {
@@ -37,18 +37,18 @@ test "a total is spread exactly on both sides of 63 and 64 bits, and far beyond"
     ("1::4/126", "1::7"),
     ("::fffe:0:0/95", "::fffe:c000:0"),
   ] {
-    expect row(prefix, total).requests_before(address(last_quarter)) == total - total / 4
+    expect demand(prefix, total).requests_before(address(last_quarter)) == total - total / 4
   }
 
   last = address("ffff:ffff:ffff:ffff:ffff:ffff:ffff:ffff")
-  expect row("8000::/1", total).requests_before(last) == total
+  expect demand("8000::/1", total).requests_before(last) == total
 }
 
-test "an IPv6 row skips the IPv6 spellings of IPv4 addresses" {
-  expect row("::fffe:0:0/95", 4).requests_before(address("::fffe:8000:0")) == 2
-  expect row("::fffe:0:0/95", 4).requests_before(ipv4_mapped.start) == 4
+test "an IPv6 prefix skips the IPv6 spellings of IPv4 addresses" {
+  expect demand("::fffe:0:0/95", 4).requests_before(address("::fffe:8000:0")) == 2
+  expect demand("::fffe:0:0/95", 4).requests_before(ipv4_mapped.start) == 4
 
   // The second request comes from 2^127 - 2^31 places on, which is 2^31 past the middle.
-  expect row("::/0", 2).requests_before(address("8000::8000:0")) == 1
-  expect row("::/0", 2).requests_before(address("8000::8000:1")) == 2
+  expect demand("::/0", 2).requests_before(address("8000::8000:0")) == 1
+  expect demand("::/0", 2).requests_before(address("8000::8000:1")) == 2
 }

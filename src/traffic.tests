@@ -1,6 +1,6 @@
-fn row(prefix: Str, requests: Requests) -> Row {
+fn demand(prefix: Str, requests: Requests) -> Demand {
   block = blocks.parse_block(prefix) catch _ { panic("the test's prefix is valid") }
-  Row { block, requests }
+  Demand { block, requests }
 }
 
 fn refusal(bytes: [u8]) -> Text {
@@ -10,17 +10,17 @@ fn refusal(bytes: [u8]) -> Text {
 
 test "a prefix's lines add up however it's spelled, but those that only overlap don't" {
   expect parse("prefix,requests\n10.0.0.0/8,5\n::ffff:10.0.0.0/104,5\n10.1.2.3,0\n::/0,7\n")
-    == [row("10.0.0.0/8", 10), row("10.1.2.3/32", 0), row("::/0", 7)]
+    == [demand("10.0.0.0/8", 10), demand("10.1.2.3/32", 0), demand("::/0", 7)]
 }
 
 test "a spreadsheet's export is read" {
-  expect parse("\u{feff}Requests, PREFIX \r\n\r\n \"12\" , ::1\u{a0}\r\n") == [row("::1", 12)]
+  expect parse("\u{feff}Requests, PREFIX \r\n\r\n \"12\" , ::1\u{a0}\r\n") == [demand("::1", 12)]
 }
 
 test "requests go from 0 to 10^18, and may have leading zeros" {
   zeros = each("", "0", "0".repeat(40))
   expect parse("prefix,requests\n::/1,{zeros}0\n::/0,{zeros}1000000000000000000\n")
-    == [row("::/1", 0), row("::/0", 1_000_000_000_000_000_000)]
+    == [demand("::/1", 0), demand("::/0", 1_000_000_000_000_000_000)]
 }
 
 test "requests are digits alone" {
