@@ -1,11 +1,8 @@
 import random
-import ./samples { address, row, text_of }
+import ./samples { address, refusal, row, text_of }
 import ./wide_model { Lines }
 
-fn refusal(text: Str) -> Text {
-  _ = parse(text, 0) catch e { return "{e}" }
-  "accepted"
-}
+fn parse_top(bytes: [u8]) -> List<Row> { parse(bytes, 0) }
 
 test "each line becomes a row of the given list" {
   expect parse("prefix,site,region\n10.0.0.0/8,fra,eu\n2001:db8::1,,us\n", 2)
@@ -79,9 +76,9 @@ test "a prefix may be repeated if its lines agree" {
 }
 
 test "a list can't contradict itself, however the prefix is spelled" {
-  expect refusal("prefix,site\n10.0.0.0/8,fra\n::/0,ams\n::ffff:10.0.0.0/104,ams\n")
+  expect refusal(parse_top, "prefix,site\n10.0.0.0/8,fra\n::/0,ams\n::ffff:10.0.0.0/104,ams\n")
     == `line 4: 10.0.0.0/8 has the site "ams" here, but "fra" earlier in this list`
-  expect refusal("prefix,site,region\n::/0,,eu\n::/0,fra,\n0::/0,fra,us\n")
+  expect refusal(parse_top, "prefix,site,region\n::/0,,eu\n::/0,fra,\n0::/0,fra,us\n")
     == `line 4: ::/0 has the region "us" here, but "eu" earlier in this list`
 }
 
@@ -93,7 +90,7 @@ test "a row for ::ffff:0:0/96 is refused, however it's spelled and whatever its 
   prefix = "{start}{each("ffff", "FFFF", "fFfF")}:{each("0:0", "0000:00", "0.0.0.0")}/96"
   region = each("", "eu", "\u{7}")
   line = "{style.write(site.text)},{style.write(prefix)},{region}"
-  expect refusal("site,prefix,region\nfra,0.0.0.0/0,\n{line}\n")
+  expect refusal(parse_top, "site,prefix,region\nfra,0.0.0.0/0,\n{line}\n")
     .starts_with("line 3: {prefix} would assign every IPv4 address")
 }
 
@@ -135,7 +132,8 @@ test "the order of a list's lines changes neither its map nor whether it's refus
 test "a list needs a header with only known columns" {
   text = each("\n", "10.0.0.0/8,fra,eu\n", "prefix\n::/0\n", "site,region\n")
   expect parse(text, 0) fails BadLine { line: 1, problem: :bad_header }
-  expect refusal("prefix,stie,region\n") == `line 1: the column "stie" isn't prefix, site or region`
+  expect refusal(parse_top, "prefix,stie,region\n")
+    == `line 1: the column "stie" isn't prefix, site or region`
   expect parse("prefix,site,Site\n", 0) fails BadLine { problem: :bad_csv(:duplicate_column), .. }
 }
 
@@ -145,11 +143,12 @@ test "a list needs a line break at its end, even if it's empty or only a header"
 }
 
 test "a bad line is refused by its number" {
-  expect refusal("prefix,site\n\n10.1.2.3/8,fra\n")
+  expect refusal(parse_top, "prefix,site\n\n10.1.2.3/8,fra\n")
     == "line 3: 10.1.2.3/8 has bits set after its prefix. Is it 10.0.0.0/8?"
-  expect refusal("prefix,site\n10/8,fra\n")
+  expect refusal(parse_top, "prefix,site\n10/8,fra\n")
     == `line 2: "10/8" isn't a prefix, such as 10.0.0.0/8 or 2001:db8::/32`
-  expect refusal("prefix,site\n::/0,\"a\nb\"\n") == "line 2: the site has a control character in it"
+  expect refusal(parse_top, "prefix,site\n::/0,\"a\nb\"\n")
+    == "line 2: the site has a control character in it"
   expect parse("prefix,site,region\n::/0,fra\n", 0) fails BadLine {
     line: 2,
     problem: :bad_csv(:wrong_cell_count),

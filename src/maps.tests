@@ -1,4 +1,4 @@
-import ./blocks
+import ./samples { address }
 
 // 0.0.0.0/1 has no assignment, 128.0.0.0/2 goes to fra, and the rest of both families go to ams.
 fn sample() -> PrefixMap {
@@ -10,9 +10,7 @@ fn sample() -> PrefixMap {
   }
 }
 
-fn record_of(text: Str) -> Record {
-  sample().lookup(blocks.parse_address(text) else panic("the test's address is valid"))
-}
+fn record_of(text: Str) -> Record { sample().lookup(address(text)) }
 
 test "a lookup follows the address's bits" {
   expect record_of("127.255.255.255") == Record {}

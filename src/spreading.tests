@@ -1,9 +1,4 @@
-import ./samples { address }
-
-fn demand(prefix: Str, requests: Requests) -> Demand {
-  block = blocks.parse_block(prefix) catch _ { panic("the test's prefix is valid") }
-  Demand { block, requests }
-}
+import ./samples { address, demand }
 
 test "five requests in a /24 come from .0, .51, .102, .153 and .204" {
   last = each(0..256)

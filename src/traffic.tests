@@ -1,12 +1,4 @@
-fn demand(prefix: Str, requests: Requests) -> Demand {
-  block = blocks.parse_block(prefix) catch _ { panic("the test's prefix is valid") }
-  Demand { block, requests }
-}
-
-fn refusal(bytes: [u8]) -> Text {
-  _ = parse(bytes) catch e { return "{e}" }
-  "accepted"
-}
+import ./samples { demand, refusal }
 
 test "a prefix's lines add up however it's spelled, but those that only overlap don't" {
   expect parse("prefix,requests\n10.0.0.0/8,5\n::ffff:10.0.0.0/104,5\n10.1.2.3,0\n::/0,7\n")
@@ -41,7 +33,7 @@ test "requests are digits alone" {
     "18446744073709551617",
   )
 
-  expect refusal("prefix,requests\n::/0,1\n\n::/0,\"{cell}\"\n")
+  expect refusal(parse, "prefix,requests\n::/0,1\n\n::/0,\"{cell}\"\n")
     == "line 4: requests has to be digits alone, from 0 to 10^18, and not \"{cell}\""
 }
 
@@ -54,7 +46,8 @@ test "the header has both columns and no other" {
     "prefix,requests,site\n",
     "prefix,requests,\n",
   )
-  expect refusal(text) == "line 1: the header has to have just the columns prefix and requests"
+  expect refusal(parse, text)
+    == "line 1: the header has to have just the columns prefix and requests"
   expect parse("prefix,requests,Requests\n") fails BadLine {
     problem: :bad_csv(:duplicate_column),
     ..,
@@ -72,6 +65,6 @@ test "what a list can't have is refused, even on a row with no requests" {
 }
 
 test "traffic with no requests is refused" {
-  expect refusal("prefix,requests\n" + each("", "::/0,0\n10.0.0.0/8,00\n"))
+  expect refusal(parse, "prefix,requests\n" + each("", "::/0,0\n10.0.0.0/8,00\n"))
     == "it has no requests, so any edition would pass"
 }
