@@ -1,7 +1,9 @@
 // Tests the commands on a simulated machine. More such tests are in saving.tests, overlaps.tests,
 // impact.tests and against_models.tests.
 import server/scenarios { CommandResult, read_file_bytes, run_command, write_file }
-import ./tool { bytes_of, cut_off, printed, refusal, with_editions, with_old_map }
+import ./tool {
+  bytes_of, cut_off, printed, refusal, with_editions, with_old_map, with_tool, write_lines,
+}
 
 // build
 
@@ -178,5 +180,64 @@ test "an option that names a file can't be given twice" with scenarios {
 
     expect run_command("impact --moves --moves old.map new.map day.csv")
       == run_command("impact --moves old.map new.map day.csv")
+  })
+}
+
+test "every command works on editions with split rows, quoted names and a default" with scenarios {
+  with_tool(() => {
+    write_lines(
+      "geo.csv",
+      """
+        Region, Prefix ,site
+        eu,10.0.0.0/8,
+
+        ,10.0.0.0/8,fra
+        "us, east",192.0.2.7,iad
+        ,::/0,ams
+        """,
+    )
+    figures = "4 records, 39 nodes, 6-bit pointers, 115 bytes"
+    expect run_command("build -o old.map geo.csv") == CommandResult { stderr: "built: {figures}\n" }
+
+    write_file("clash.csv", "prefix,site\n10.0.0.0/8,fra\n::/0,ams\n::ffff:10.0.0.0/104,lhr\n")
+    clash = `10.0.0.0/8 has the site "lhr" here, but "fra" earlier in this list`
+    expect run_command("build -o old.map clash.csv") == refusal(2, "clash.csv: line 4: {clash}")
+    expect run_command("validate old.map") == printed(0, "valid: {figures}")
+    expect run_command("validate geo.csv") == refusal(1, "geo.csv: it isn't a prefix map")
+
+    addresses = "10.255.255.255 10.0.0.0/8 ::ffff:192.0.2.7 ::ffff:192.0.2.8 2001:DB8::1"
+    expect run_command("lookup old.map {addresses}") == CommandResult {
+      ..printed(2, """
+        address,site,region
+        10.255.255.255,fra,eu
+        ::ffff:192.0.2.7,iad,"us, east"
+        ::ffff:192.0.2.8,,
+        2001:DB8::1,ams,
+        """),
+      stderr: "prefixmap: \"10.0.0.0/8\" isn't an IP address\n",
+    }
+
+    write_file(
+      "geo2.csv",
+      "prefix,site,region\n10.0.0.0/9,fra,eu\n192.0.2.7,iad,us\n::/0,ams,\n::fffe:0:0/96,lhr,\n",
+    )
+    expect run_command("build --out new.map geo2.csv")
+      == CommandResult { stderr: "built: 5 records, 136 nodes, 8-bit pointers, 328 bytes\n" }
+    expect run_command("diff old.map new.map") == CommandResult {
+      ..printed(1, """
+        prefix,addresses,old_site,old_region,new_site,new_region
+        10.128.0.0/9,8388608,fra,eu,,
+        192.0.2.7/32,1,iad,"us, east",iad,us
+        ::fffe:0:0/95,4294967296,ams,,lhr,
+        """),
+      stderr: "3 blocks changed: 8388609 IPv4 and 4294967296 IPv6 addresses\n",
+    }
+
+    write_file("quiet.csv", "prefix,requests\n10.0.0.0/8,1\n198.51.100.0/24,003\n192.0.2.7,0\n")
+    write_file("sites.csv", "site,capacity\nfra,1\n")
+    expect run_command("impact --capacity sites.csv old.map new.map quiet.csv") == CommandResult {
+      ..printed(0, "site,before,gained,lost,after,problem\n,3,0,0,3,\nfra,1,0,0,1,"),
+      stderr: "0 of 4 requests move\n",
+    }
   })
 }
