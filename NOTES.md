@@ -84,7 +84,6 @@ MAP is a build's output, and FILE is the file after `--keep`.
 - If a build's standard error leads to a map, it exits with 2 at once, and says nothing.
 - A build's turn is an flock on MAP itself, taken once the lists are compiled. MAP's disk has to have
   such locks. Of several builds that are all creating MAP, one may exit with 2 and change nothing.
-- A build waits, with no time limit, for any program that holds an flock on MAP.
 
 ### The kept edition
 
